@@ -1,0 +1,51 @@
+fn entries_of(url: Str) -> List<Text> {
+  split(url, []).entries.map(entry => "{entry.host} {entry.port}")
+}
+
+test "only the scheme, the hosts and the wanted options come back" {
+  expect split("Postgres://app:s%40cret@db:5433/shop?password=x&HOST=a%2Cb", ["host"]) == Parts {
+    scheme: "postgres",
+    entries: [Entry { host: "db", port: "5433" }],
+    options: [QueryOption { name: "host", value: "a,b" }],
+  }
+
+  expect split("jdbc:postgresql://db/shop", []).scheme == "postgresql"
+  expect split("postgresql+psycopg_async://db/shop?a=b&", []).scheme == "postgresql+psycopg_async"
+}
+
+test "a list of hosts is split" {
+  expect entries_of("postgres://u:a,b:c@a:1,[fd00::1]:2,b,[::1]/x")
+    == ["a 1", "fd00::1 2", "b ", "::1 "]
+  expect entries_of("postgres://a,/x") == ["a ", " "]
+  expect entries_of("postgres:///x").is_empty()
+}
+
+test "an unescaped character in a password is caught" {
+  character = each("@", "/", "?", "#", "[", "]", "%", " ", "\n", "?x=")
+
+  // With digits first, what's before the character looks like a host and a port.
+  start = each("", "sw", "5432")
+  expect split("postgres://app:{start}{character}ord@db/shop", []) fails :unescaped
+}
+
+test "an unescaped character in a password option is caught" {
+  expect split(
+    "postgres://db/shop?password=sw{each("@", "&", "#", "%", " ")}ord",
+    [],
+  ) fails :unescaped
+}
+
+test "any password is accepted once it's escaped" (password: Text) {
+  expect entries_of("postgres://app:{password.percent_encode()}@db:1/shop") == ["db 1"]
+}
+
+test "other text is refused" {
+  expect split(
+    each("", "host=db password=x", "db:5432/shop", " postgres://db"),
+    [],
+  ) fails :not_a_url
+  expect split(
+    "postgres://{each("app:secret", "[::1", "[::1]x", "fd00::1", "a℀b")}/shop",
+    [],
+  ) fails :malformed
+}
