@@ -1,0 +1,66 @@
+fn dialed(url: Str) -> Text { parse(url).endpoints.map(endpoint => "{endpoint}").join(" ") }
+
+fn overridden(url: Str) -> Text {
+  parse(url).overridden.map(endpoint => "{endpoint}").join(" ")
+}
+
+test "each host has its own port, or the scheme's default" {
+  expect dialed("postgres://u:p@A.,b:5433,[FD00:0::1]/x") == "a:5432 b:5433 [fd00::1]:5432"
+  expect dialed("mysql+pymysql://u:p@a/x") == "a:3306"
+  expect dialed("jdbc:postgresql://a:1,b:2/x?user=u&password=p") == "a:1 b:2"
+  expect not parse("postgres://a/x?sslmode=require").has_override
+}
+
+test "query options override the host and the port" {
+  expect dialed("postgres://a:1/x?host=b,c") == "b:1 c:1"
+  expect dialed("postgres://a:1/x?host=b,c&port=2,") == "b:2 c:5432"
+  expect dialed("postgres://a:1,b:2/x?port=3") == "a:3 b:3"
+  expect dialed("postgres://a/x?hostaddr=10.0.0.1&host=b") == "10.0.0.1:5432"
+  expect dialed("postgres:///x?%68ost=b") == "b:5432"
+  expect dialed("postgres://u@:7/x?hostaddr=10.0.0.1") == "10.0.0.1:7"
+  expect parse("postgres://a/x?{each("host=a", "hostaddr=::1", "port=1")}").has_override
+}
+
+test "the hosts that were overridden are kept" {
+  expect overridden("postgres://a/x?hostaddr=10.0.0.1&host=b") == "a:5432 b:5432"
+  expect overridden("postgres://a/x?port=1") == "a:5432"
+  expect overridden("postgres://a,b/x?host=b,c") == "a:5432"
+  expect overridden(each("postgres://a/x?host=A", "postgres:///x?host=a", "postgres://a/x")) == ""
+}
+
+test "an option can refuse a primary" {
+  refusing = each(
+    "target_session_attrs=standby",
+    "target_session_attrs=read-only",
+    "targetServerType=secondary",
+  )
+  expect parse("postgres://a/x?{refusing}").refuses_primary
+  expect not parse(
+    "postgres://a/x?target_session_attrs={each("any", "read-write", "prefer-standby")}"
+  ).refuses_primary
+}
+
+test "a string whose hosts aren't certain is refused" {
+  expect parse("host=a") fails :not_a_url
+  expect parse("postgres://u:p@ss@a/x") fails :unescaped
+  expect parse("redis://a/0") fails :unknown_scheme
+  expect parse("postgres://a/x?host=b&host=c") fails :repeated_option
+}
+
+test "a bad host or port is refused" {
+  expect parse(
+    "postgres://{each("a:0", "a:65536", "a,", "a%2Cb", "u:p", "a?port=x", "a?host=b:1")}"
+  ) fails :bad_host
+}
+
+test "lists of different lengths are refused" {
+  expect parse(
+    "postgres://{each("a?port=1,2", "a,b?host=c", "a?hostaddr=::1,::2")}"
+  ) fails :uneven_lists
+}
+
+test "a host that's set outside the string is refused" {
+  expect parse(
+    "postgres://{each("/x", "a?host=", "?host=/run/pg", "%2Frun/x", "a?service=s", "a?PGHOST=b")}"
+  ) fails :set_elsewhere
+}
