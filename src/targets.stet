@@ -59,9 +59,9 @@ fn target_of(parts: Parts) -> Target {
   // The URL's own hosts give way to the host option, and that gives way to hostaddr.
   url_hosts = parts.entries.map(entry => copy entry.host)
   url_ports = parts.entries.map(entry => copy entry.port)
-  names = option_list(options, "host") else url_hosts
-  dialed = option_list(options, "hostaddr") else names
-  ports = option_list(options, "port") else url_ports
+  names = option_list(options, "host") else copy url_hosts
+  dialed = option_list(options, "hostaddr") else copy names
+  ports = option_list(options, "port") else copy url_ports
   if dialed.all(host => host.is_empty()) { fail Unparsed.set_elsewhere }
 
   endpoints = pair_up(dialed, ports, default_port)
