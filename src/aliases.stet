@@ -1,0 +1,122 @@
+// Follows host aliases, as they stand before the switch and after it.
+import graph
+import ./hosts { Host }
+
+part proofs/aliases
+
+pub type Phase = before | after
+
+// A lookup may give any one of these.
+pub type Answers = List<Host> where not it.is_empty(), "can't be empty"
+
+pub data Alias { before: Answers, after: Answers, ttl_seconds: u32 }
+
+pub fn Alias.is_changed(self) -> Bool {
+  not (@before.all(host => @after.has(host)) and @after.all(host => @before.has(host)))
+}
+
+pub type Aliases { pub readonly by_name: Map<Host, Alias> }
+
+// Each host points to the next, and the last points to the first.
+pub data AliasLoop { phase: Phase, hosts: List<Host> }
+
+pub fn Aliases.new(take by_name: Map<Host, Alias>) -> Aliases {
+  aliases = Aliases { by_name }
+  names = aliases.by_name.keys()
+  for phase in Phase.all {
+    links = names.flat_map(name => aliases.answers(phase, name).map(answer => (name, answer)))
+    if graph.dependency_order(names, links) is :cycle(hosts) { fail AliasLoop { phase, hosts } }
+  }
+
+  aliases
+}
+
+// A host that isn't an alias has no answers. It's a machine, where a lookup ends.
+pub fn Aliases.answers(self, phase: Phase, name: Host) -> [Host] {
+  alias = @by_name.get(name) else return []
+  match phase {
+    :before => alias.before
+    :after => alias.after
+  }
+}
+
+spec data Steps { count: Int }
+
+spec fn Aliases.leads_in(self, phase: Phase, start: Host, end: Host, steps: Int) -> Bool {
+  if steps <= 0 { return end == start }
+  any previous: Host {
+    @leads_in(phase, start, previous, steps - 1) and @answers(phase, previous).has(end)
+  }
+}
+
+// Whether a lookup of `start` can come to `end`, through any number of aliases.
+pub spec fn Aliases.leads_to(self, phase: Phase, start: Host, end: Host) -> Bool {
+  any steps: Steps { @leads_in(phase, start, end, steps.count) }
+}
+
+// Returns every host that a lookup of `start` can pass through or end at.
+pub fn Aliases.follow(self, phase: Phase, start: Host) -> Set<Host> {
+  claim every host: Host { result.has(host) == @leads_to(phase, start, host) }
+
+  var seen = Set.of([start]), waiting: List<Host> = [start]
+  proof @lead_found(phase, start, start, Steps { count: 0 })
+  while not waiting.is_empty() {
+    invariant seen.has(start) and every host in waiting { seen.has(host) }
+    invariant every host in seen { @leads_to(phase, start, host) }
+    invariant every host in seen { waiting.has(host) or @answers_are_in(phase, host, seen) }
+
+    name = waiting.pop() else panic("it isn't empty")
+    for at, answer in @answers(phase, name) {
+      invariant seen.has(start) and seen.has(name) and every host in waiting { seen.has(host) }
+      invariant every host in seen { @leads_to(phase, start, host) }
+      invariant every host in @answers(phase, name)[..at] { seen.has(host) }
+      invariant every host in seen {
+        host == name or waiting.has(host) or @answers_are_in(phase, host, seen)
+      }
+
+      proof @lead_extends(phase, start, name, answer)
+      if not seen.has(answer) {
+        seen.add(answer)
+        waiting.push(answer)
+      }
+    }
+  }
+
+  proof @closed_set_is_complete(phase, start, seen)
+  seen
+}
+
+// Returns the machines where a lookup of `start` can end.
+pub fn Aliases.machines(self, phase: Phase, start: Host) -> List<Host> {
+  claim every host: Host {
+    result.has(host) == (@leads_to(phase, start, host) and not @by_name.has(host))
+  }
+
+  @follow(phase, start).keys().filter(host => not @by_name.has(host))
+}
+
+// Returns how long after the aliases change a lookup of `start` may still be given an old answer,
+// or none if it never is.
+//
+// Each alias is cached by itself, so their times overlap and don't add up. Only the new route
+// matters: a lookup leaves it at the first old answer that it's given.
+pub fn Aliases.stale_seconds(self, start: Host) -> u32? {
+  claim every name, alias in @by_name {
+    if @leads_to(:after, start, name) and alias.is_changed() {
+      result is some(seconds) and seconds >= alias.ttl_seconds
+    }
+  }
+
+  claim if result is some(seconds) {
+    any name, alias in @by_name {
+      @leads_to(:after, start, name) and alias.is_changed() and alias.ttl_seconds == seconds
+    }
+  }
+
+  @follow(:after, start).keys().filter_map(name => @changed_ttl(name)).max()
+}
+
+fn Aliases.changed_ttl(self, name: Host) -> u32? {
+  alias = try @by_name.get(name)
+  if alias.is_changed() { alias.ttl_seconds } else { none }
+}
