@@ -1,6 +1,7 @@
 // Short ways to write what several modules' tests need.
 import ./aliases { Alias, Aliases }
-import ./hosts { Host }
+import ./hosts { Endpoint, Host }
+import ./switch { Databases, Switch }
 
 pub fn host(name: Str) -> Host { Host.read(name) else panic("not a host") }
 
@@ -11,4 +12,26 @@ pub fn aliases_of(rows: [(Str, Str, Str, u32)]) -> Aliases {
   Aliases.new(Map.of(rows, ((name, before, after, ttl_seconds)) => {
     (host(name), Alias { before: host_list(before), after: host_list(after), ttl_seconds })
   }))
+}
+
+pub fn endpoint(text: Str) -> Endpoint { Endpoint.read(text) else panic("not an endpoint") }
+
+// A switch from old (10.0.0.1) to new (10.0.0.2), in which db and quick move and legacy doesn't.
+pub fn sample_switch() -> Switch {
+  aliases = aliases_of([
+    ("old", "10.0.0.1", "10.0.0.1", 3600),
+    ("new", "10.0.0.2", "10.0.0.2", 3600),
+    ("db", "old", "new", 60),
+    ("quick", "old", "new", 0),
+    ("legacy", "old", "old", 300),
+    ("both", "old", "old new", 20),
+  ])
+
+  databases = Databases {
+    old_primary: endpoint("old:5432"),
+    new_primary: endpoint("new:5432"),
+    others: [endpoint("metrics:5432")],
+  }
+
+  Switch.new(databases, aliases)
 }

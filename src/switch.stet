@@ -1,0 +1,103 @@
+// The switch itself: which database an address leads to before it, and which one after.
+import ./aliases { Aliases, Phase }
+import ./hosts { Endpoint }
+
+pub table Server | title: Str {
+  old_primary    | "the old primary"
+  new_primary    | "the new primary"
+  other          | "another database"
+  unknown        | "an unknown server"
+}
+
+// The databases, as the inventory names them.
+pub data Databases { old_primary: Endpoint, new_primary: Endpoint, others: List<Endpoint> }
+
+pub type Switch {
+  pub readonly databases: Databases,
+  pub readonly aliases: Aliases,
+
+  // The machines that the databases' names lead to. The old primary is the machine that its name
+  // meant before the switch, and the new one is the machine that its name means after.
+  pub readonly old_machines: List<Endpoint>,
+  pub readonly new_machines: List<Endpoint>,
+  pub readonly other_machines: List<Endpoint>,
+}
+
+// Two of the inventory's databases are on this machine and port.
+pub data SameServer { machine: Endpoint }
+
+pub fn Switch.new(take databases: Databases, take aliases: Aliases) -> Switch {
+  old_machines = machines_of(aliases, :before, databases.old_primary)
+  new_machines = machines_of(aliases, :after, databases.new_primary)
+  other_machines = databases.others.flat_map(other => {
+    machines_of(aliases, :before, other) + machines_of(aliases, :after, other)
+  })
+
+  for machine in old_machines {
+    if new_machines.has(machine) or other_machines.has(machine) { fail SameServer { machine } }
+  }
+
+  for machine in new_machines {
+    if other_machines.has(machine) { fail SameServer { machine } }
+  }
+
+  Switch { databases, aliases, old_machines, new_machines, other_machines }
+}
+
+// Whether dialing `endpoint` can end at `machine`.
+pub spec fn can_end_at(
+  aliases: Aliases,
+  phase: Phase,
+  endpoint: Endpoint,
+  machine: Endpoint,
+) -> Bool {
+  machine.port == endpoint.port
+    and aliases.leads_to(phase, endpoint.host, machine.host)
+    and not aliases.by_name.has(machine.host)
+}
+
+fn machines_of(aliases: Aliases, phase: Phase, endpoint: Endpoint) -> List<Endpoint> {
+  claim every machine: Endpoint {
+    result.has(machine) == can_end_at(aliases, phase, endpoint, machine)
+  }
+
+  aliases.machines(phase, endpoint.host).map(host => Endpoint { host, port: endpoint.port })
+}
+
+fn Switch.server_at(self, machine: Endpoint) -> Server {
+  if @old_machines.has(machine) { return :old_primary }
+  if @new_machines.has(machine) { return :new_primary }
+  if @other_machines.has(machine) { :other } else { :unknown }
+}
+
+// Where an address leads. An alias with several answers may lead to several servers.
+pub data Route {
+  // The address, if it leads to a database that the inventory names. Any other address could be a
+  // piece of a password, so it isn't kept.
+  endpoint: Endpoint?,
+  before: List<Server>,
+  after: List<Server>,
+
+  // How long an old answer may be given, or none if no alias on the way changes.
+  stale_seconds: u32?,
+}
+
+pub fn Switch.route(self, endpoint: Endpoint) -> Route {
+  before = @servers(:before, endpoint)
+  after = @servers(:after, endpoint)
+  is_known = (before + after).any(server => server != :unknown)
+  Route {
+    endpoint: if is_known { endpoint } else { none },
+    before,
+    after,
+    stale_seconds: @aliases.stale_seconds(endpoint.host),
+  }
+}
+
+fn Switch.servers(self, phase: Phase, endpoint: Endpoint) -> List<Server> {
+  machines = machines_of(@aliases, phase, endpoint)
+  Server.all.filter(server => machines.any(machine => @server_at(machine) == server))
+}
+
+// Whether the address leads to this server after the switch, and to no other.
+pub fn Route.ends_only_at(self, server: Server) -> Bool { @after == [server] }
