@@ -1,0 +1,70 @@
+const sample = """
+  \{
+    "old_primary": "old:5432", "new_primary": "new:5432", "promotion_seconds": 30,
+    "aliases": [
+      \{"name": "db", "before": ["old"], "after": ["new"], "ttl_seconds": 60},
+      \{"name": "legacy", "before": ["db"], "ttl_seconds": 5}
+    ],
+    "services": [
+      \{"name": "web", "depends_on": ["api"], "restart_seconds": 5, "reconnects": true,
+       "dns_cache_seconds": "forever", "connections": []},
+      \{"name": "api", "restart_seconds": 9, "reconnects": false, "dns_cache_seconds": 30,
+       "connections": [
+         \{"location": "a.env:1", "role": "writer", "url": "postgres://u:hunter2@db/x"},
+         \{"location": "a.env:2", "role": "reader", "url": "postgres://u:[REDACTED]@db/x"}
+       ]}
+    ]
+  }
+  """
+
+// Returns the complaint about the sample once `from` is replaced.
+fn complaint(from: Str, to: Str) -> Text {
+  _ = parse(sample.replace(from, to)) catch e { return e.message }
+  "accepted"
+}
+
+test "services come after those they depend on" {
+  services = parse(sample).services
+  expect services.map(service => "{service.name} {service.dns_cache}") == ["api 30", "web forever"]
+}
+
+test "a string that can't be parsed doesn't stop the others" {
+  connections = parse(sample).services[0].connections
+  expect connections[0].address is :parsed(_) and connections[1].address == :unparsed(:unescaped)
+}
+
+test "an inventory that contradicts itself is refused" {
+  expect complaint(`"name": "legacy"`, `"name": "DB."`) == "the alias db is listed twice"
+  expect complaint(`["new"]`, `["legacy"]`)
+    == "the aliases form a loop after the switch: db -> legacy -> db"
+  expect complaint("new:5432", "old:5432") == "two of the databases are the same server, old:5432"
+  expect complaint(`"name": "web"`, `"name": "api"`) == "the service api is listed twice"
+  expect complaint(`["api"]`, `["auth"]`) == "web depends on auth, which isn't listed"
+  expect complaint(`"name": "api",`, `"name": "api", "depends_on": ["web"],`)
+    == "no restart order exists, as the dependencies form a loop: web -> api -> web"
+}
+
+test "a mistake in the JSON is located" {
+  expect complaint(`"reconnects": true,`, "") == "services[0].reconnects: is needed"
+  expect complaint(`"forever"`, "-1")
+    == `services[0].dns_cache_seconds: must be a number of seconds or "forever"`
+  expect complaint(`["old"]`, "[]") == "aliases[0].before: can't be empty"
+  expect complaint("depends_on", "depends")
+    == "services[0]: line 8: depends isn't allowed here. Did you mean depends_on?"
+}
+
+test "a password in the wrong place isn't repeated" {
+  url = each("postgres://u:hunter2@db/x", "host=db Password = hunter2")
+  field =
+    each("a.env:1", "old:5432", "writer", "legacy", "web", "api", "forever", "location", "aliases")
+  message = complaint("\"{field}\"", "\"{url}\"")
+  expect message != "accepted" and not message.contains("hunter2")
+}
+
+test "a password that breaks the JSON isn't repeated" {
+  message = complaint(
+    "hunter2",
+    each(`x"hunter2`, `x\hunter2`, `x","hunter2":"`, `x", "hunter2": [hunter2`),
+  )
+  expect message != "accepted" and not message.contains("hunter2")
+}
