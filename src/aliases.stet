@@ -116,6 +116,11 @@ pub fn Aliases.stale_seconds(self, start: Host) -> u32? {
   @follow(:after, start).keys().filter_map(name => @changed_ttl(name)).max()
 }
 
+// The same for a lookup of any name at all.
+pub fn Aliases.longest_stale_seconds(self) -> u32? {
+  @by_name.keys().filter_map(name => @changed_ttl(name)).max()
+}
+
 fn Aliases.changed_ttl(self, name: Host) -> u32? {
   alias = try @by_name.get(name)
   if alias.is_changed() { alias.ttl_seconds } else { none }

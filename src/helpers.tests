@@ -1,6 +1,7 @@
 // Short ways to write what several modules' tests need.
 import ./aliases { Alias, Aliases }
 import ./hosts { Endpoint, Host }
+import ./inventory { Connection, Role, Service }
 import ./switch { Databases, Switch }
 
 pub fn host(name: Str) -> Host { Host.read(name) else panic("not a host") }
@@ -34,4 +35,25 @@ pub fn sample_switch() -> Switch {
   }
 
   Switch.new(databases, aliases)
+}
+
+// The address is what follows the password in a URL, such as db:5432/shop.
+pub fn connection(role: Role, address: Str) -> Connection {
+  Connection {
+    location: ".env:1",
+    role,
+    address: inventory.address_of("postgres://app:hunter2@{address}"),
+  }
+}
+
+// A service that reconnects and keeps no answers of its own.
+pub fn service(name: Str, connections: [Connection]) -> Service {
+  Service {
+    name,
+    depends_on: [],
+    restart_seconds: 10,
+    reconnects: true,
+    dns_cache: :seconds(0),
+    connections,
+  }
 }

@@ -155,7 +155,7 @@ fn service_of(entry: ServiceEntry) -> Service {
   }
 }
 
-fn address_of(url: Str) -> Address {
+pub fn address_of(url: Str) -> Address {
   :parsed(targets.parse(url) catch problem { return :unparsed(problem) })
 }
 

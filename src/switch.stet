@@ -22,6 +22,12 @@ pub type Switch {
   pub readonly new_machines: List<Endpoint>,
   pub readonly other_machines: List<Endpoint>,
 }
+  claim every machine: Endpoint {
+    @old_machines.has(machine) == can_end_at(@aliases, :before, @databases.old_primary, machine)
+  }
+  claim every machine: Endpoint {
+    @new_machines.has(machine) == can_end_at(@aliases, :after, @databases.new_primary, machine)
+  }
 
 // Two of the inventory's databases are on this machine and port.
 pub data SameServer { machine: Endpoint }
@@ -82,7 +88,21 @@ pub data Route {
   stale_seconds: u32?,
 }
 
+// Whether dialing `endpoint` after the switch ends somewhere, and whichever answers are given,
+// that's the new primary and not the old one.
+pub spec fn Switch.only_reaches_new_primary(self, endpoint: Endpoint) -> Bool {
+  (any machine: Endpoint { can_end_at(@aliases, :after, endpoint, machine) })
+    and every machine: Endpoint {
+      if can_end_at(@aliases, :after, endpoint, machine) {
+        can_end_at(@aliases, :after, @databases.new_primary, machine)
+          and not can_end_at(@aliases, :before, @databases.old_primary, machine)
+      }
+    }
+}
+
 pub fn Switch.route(self, endpoint: Endpoint) -> Route {
+  claim result.ends_only_at(:new_primary) == @only_reaches_new_primary(endpoint)
+
   before = @servers(:before, endpoint)
   after = @servers(:after, endpoint)
   is_known = (before + after).any(server => server != :unknown)
@@ -95,9 +115,22 @@ pub fn Switch.route(self, endpoint: Endpoint) -> Route {
 }
 
 fn Switch.servers(self, phase: Phase, endpoint: Endpoint) -> List<Server> {
+  claim every server: Server {
+    result.has(server) == any machine: Endpoint {
+      can_end_at(@aliases, phase, endpoint, machine) and @server_at(machine) == server
+    }
+  }
+
   machines = machines_of(@aliases, phase, endpoint)
   Server.all.filter(server => machines.any(machine => @server_at(machine) == server))
 }
 
 // Whether the address leads to this server after the switch, and to no other.
-pub fn Route.ends_only_at(self, server: Server) -> Bool { @after == [server] }
+pub fn Route.ends_only_at(self, server: Server) -> Bool {
+  @after.has(server) and @after.all(each => each == server)
+}
+
+// Whether it does so before the switch too.
+pub fn Route.stays_at(self, server: Server) -> Bool {
+  @before == [server] and @ends_only_at(server)
+}

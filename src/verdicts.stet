@@ -1,0 +1,178 @@
+// Predicts what one connection does when the databases are switched, and what to edit.
+import ./hosts { Endpoint }
+import ./inventory { Connection, Role, Service }
+import ./switch { Route, Server, Switch }
+import ./targets { Target, Unparsed }
+
+// From the best to the worst.
+pub table Verdict | title: Str {
+  unaffected      | "unaffected"
+  ready           | "ready"
+  needs_restart   | "needs a restart"
+  unknown         | "unknown"
+  stays_behind    | "stays behind"
+}
+
+// What's wrong with a connection string. Each takes an edit to mend.
+pub type Fault = unparsed(Unparsed) | wrong_hosts(WrongHosts) | refuses_primary
+
+pub data WrongHosts {
+  problem: HostProblem,
+
+  // The one host that the string should name.
+  replacement: Endpoint,
+  has_override: Bool,
+}
+
+pub table HostProblem | verdict: Verdict {
+  left_on_old         | :stays_behind
+  falls_back          | :stays_behind
+  other_database      | :stays_behind
+  unknown_server      | :unknown
+  driver_dependent    | :unknown
+}
+
+// Why a connection whose string is right still doesn't follow by itself.
+pub type RestartReason = never_reconnects | keeps_answers
+
+pub data Finding {
+  location: Text,
+  role: Role,
+  routes: List<Route> = [],
+  overridden: List<Route> = [],
+  verdict: Verdict,
+  faults: List<Fault> = [],
+  restart_reason: RestartReason? = none,
+  is_interrupted: Bool = true,
+
+  // How long it may be given an old answer, once any edits are made. It's none if it never is.
+  stale_seconds: u32? = none,
+}
+
+pub spec fn is_safe_to_write(switch: Switch, connection: Connection) -> Bool {
+  connection.address is :parsed(target)
+    and not target.endpoints.is_empty()
+    and not target.refuses_primary
+    and (every endpoint in target.endpoints { switch.only_reaches_new_primary(endpoint) })
+    and (every endpoint in target.overridden { switch.only_reaches_new_primary(endpoint) })
+}
+
+pub fn judge(switch: Switch, service: Service, connection: Connection) -> Finding {
+  claim if connection.role == :writer {
+    (result.verdict is :ready | :needs_restart) == is_safe_to_write(switch, connection)
+  }
+
+  claim if connection.address is :unparsed(problem) {
+    result == Finding {
+      location: connection.location,
+      role: connection.role,
+      verdict: :unknown,
+      faults: [:unparsed(problem)],
+      stale_seconds: switch.aliases.longest_stale_seconds(),
+    }
+  }
+
+  match connection.address {
+    :parsed(target) => judge_target(switch, service, connection, target)
+
+    // Once it's mended it may turn out to use any alias, so it's timed by the slowest.
+    :unparsed(problem) => Finding {
+      location: connection.location,
+      role: connection.role,
+      verdict: :unknown,
+      faults: [:unparsed(problem)],
+      stale_seconds: switch.aliases.longest_stale_seconds(),
+    }
+  }
+}
+
+fn judge_target(
+  switch: Switch,
+  service: Service,
+  connection: Connection,
+  target: Target,
+) -> Finding {
+  require connection.address == :parsed(target)
+  claim if connection.role == :writer {
+    (result.verdict is :ready | :needs_restart) == is_safe_to_write(switch, connection)
+  }
+
+  routes = target.endpoints.map(endpoint => switch.route(endpoint))
+  overridden = target.overridden.map(endpoint => switch.route(endpoint))
+  all_routes = routes + overridden
+  var finding = Finding {
+    location: connection.location,
+    role: connection.role,
+    routes,
+    overridden,
+    verdict: :ready,
+  }
+
+  if all_routes.all(route => route.stays_at(:other)) {
+    return Finding { ..finding, verdict: :unaffected, is_interrupted: false }
+  }
+
+  finding.stale_seconds = all_routes.filter_map(route => route.stale_seconds).max()
+  if host_problem(connection.role, routes, overridden) is some(problem) {
+    replacement = replacement_for(switch, all_routes)
+    finding.verdict = problem.verdict
+    finding.faults.push(:wrong_hosts(WrongHosts {
+      problem,
+      replacement,
+      has_override: target.has_override,
+    }))
+
+    finding.stale_seconds = switch.aliases.stale_seconds(replacement.host)
+  }
+
+  if target.refuses_primary {
+    finding.verdict = :stays_behind
+    finding.faults.push(:refuses_primary)
+  }
+
+  if not finding.faults.is_empty() { return finding }
+
+  // The standby's sessions outlive its promotion, so only a writer has anything to wait for.
+  if all_routes.all(route => route.stays_at(:new_primary)) and finding.stale_seconds is none {
+    return Finding { ..finding, is_interrupted: connection.role == :writer }
+  }
+
+  finding.restart_reason = restart_reason(service, finding.stale_seconds)
+  if finding.restart_reason is not none { finding.verdict = :needs_restart }
+  finding
+}
+
+// A reader needs one way to the new primary. A writer must have no way to anywhere else.
+fn host_problem(role: Role, routes: [Route], overridden: [Route]) -> HostProblem? {
+  claim if role == :writer {
+    (result is none)
+      == (not routes.is_empty() and all_end_at_new(routes) and all_end_at_new(overridden))
+  }
+
+  reaches_new = can_reach(routes, :new_primary)
+  if role == :reader and reaches_new { return none }
+  if can_reach(routes, :old_primary) {
+    return if reaches_new { :falls_back } else { :left_on_old }
+  }
+
+  if can_reach(routes, :other) { return :other_database }
+  if not reaches_new or not all_end_at_new(routes) { return :unknown_server }
+  if all_end_at_new(overridden) { none } else { :driver_dependent }
+}
+
+fn can_reach(routes: [Route], server: Server) -> Bool {
+  routes.any(route => route.after.has(server))
+}
+
+fn all_end_at_new(routes: [Route]) -> Bool { routes.all(route => route.ends_only_at(:new_primary)) }
+
+// A host that the string already has is preferred, since it may be an alias that suits both sides.
+fn replacement_for(switch: Switch, routes: [Route]) -> Endpoint {
+  routes.first_where(route => route.ends_only_at(:new_primary))?.endpoint
+    else switch.databases.new_primary
+}
+
+fn restart_reason(service: Service, stale_seconds: u32?) -> RestartReason? {
+  if not service.reconnects { return :never_reconnects }
+  if stale_seconds is not none and service.dns_cache == :forever { :keeps_answers } else { none }
+}
