@@ -4,13 +4,13 @@ import ./inventory { Connection, Role, Service }
 import ./switch { Route, Server, Switch }
 import ./targets { Target, Unparsed }
 
-// From the best to the worst.
-pub table Verdict | title: Str {
-  unaffected      | "unaffected"
-  ready           | "ready"
-  needs_restart   | "needs a restart"
-  unknown         | "unknown"
-  stays_behind    | "stays behind"
+// From the best to the worst. An edit takes effect at a restart, so the last two take one too.
+pub table Verdict | title: Str        | takes_restart: Bool {
+  unaffected      | "unaffected"      | false
+  ready           | "ready"           | false
+  needs_restart   | "needs a restart" | true
+  unknown         | "unknown"         | true
+  stays_behind    | "stays behind"    | true
 }
 
 // What's wrong with a connection string. Each takes an edit to mend.

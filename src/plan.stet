@@ -1,0 +1,114 @@
+// Gives each service its verdict, and works out when it restarts and when it's back.
+//
+// Times are in seconds from the moment when the old primary is stopped.
+import ./inventory { Inventory, Label, Service }
+import ./verdicts { Finding, Verdict }
+
+pub data Outcome {
+  // The worst of its connections' verdicts.
+  verdict: Verdict,
+  findings: List<Finding>,
+
+  // It's none for a service that doesn't have to restart.
+  restart_at: Int?,
+
+  // It's 0 for a service that's never interrupted.
+  back_at: Int,
+
+  // The services that it depends on and that are interrupted.
+  waits_for: List<Label>,
+}
+
+// Each service comes after those it depends on.
+pub data Plan { outcomes: Map<Label, Outcome> }
+
+spec fn comes_after(outcome: Outcome, needed: Outcome) -> Bool {
+  outcome.back_at >= needed.back_at
+    and if outcome.restart_at is some(start) { start >= needed.back_at }
+}
+
+pub fn make(inventory: Inventory) -> Plan {
+  claim every service in inventory.services {
+    result.outcomes.get(service.name) is some(outcome) and every name in service.depends_on {
+      result.outcomes.get(name) is some(needed) and comes_after(outcome, needed)
+    }
+  }
+
+  var outcomes = Map<Label, Outcome>()
+  for service in inventory.services {
+    if outcomes.has(service.name) { panic("the inventory has no two services of one name") }
+    outcomes[service.name] = outcome_of(inventory, service, outcomes)
+  }
+
+  Plan { outcomes }
+}
+
+fn outcome_of(inventory: Inventory, service: Service, earlier: Map<Label, Outcome>) -> Outcome {
+  claim every name in service.depends_on {
+    earlier.get(name) is some(needed) and comes_after(result, needed)
+  }
+
+  var dependencies_back_at = 0, waits_for = Set<Label>()
+  for name in service.depends_on {
+    needed = earlier.get(name) else panic("the inventory lists dependencies first")
+    dependencies_back_at = max(dependencies_back_at, needed.back_at)
+    if needed.back_at > 0 { waits_for.add(name) }
+  }
+
+  findings =
+    service.connections.map(connection => verdicts.judge(inventory.switch, service, connection))
+  verdict = worst_verdict(findings)
+  stale_seconds = findings.filter_map(finding => finding.stale_seconds).max()
+
+  // From this time on, a lookup is only given new answers. A service that restarted any sooner
+  // could be given an old one, and keep it.
+  settled_at = Int(inventory.promotion_seconds) + (stale_seconds else 0)
+  if verdict.takes_restart {
+    start = max(settled_at, dependencies_back_at)
+    return Outcome {
+      verdict,
+      findings,
+      restart_at: start,
+      back_at: start + service.restart_seconds,
+      waits_for: waits_for.keys(),
+    }
+  }
+
+  var reconnected_at = 0
+  if findings.any(finding => finding.is_interrupted) { reconnected_at = settled_at }
+  if stale_seconds is not none {
+    :seconds(cached) = service.dns_cache else panic("keeping an old answer forever takes a restart")
+    reconnected_at = settled_at + cached
+  }
+
+  Outcome {
+    verdict,
+    findings,
+    restart_at: none,
+    back_at: max(reconnected_at, dependencies_back_at),
+    waits_for: waits_for.keys(),
+  }
+}
+
+fn worst_verdict(findings: [Finding]) -> Verdict {
+  claim every finding in findings { Int(result) >= Int(finding.verdict) }
+  claim result == :unaffected or findings.any(finding => finding.verdict == result)
+
+  findings.max_by(finding => Int(finding.verdict))?.verdict else :unaffected
+}
+
+pub data Restart { service: Label, at: Int }
+
+// The sort is stable, so in a tie a service still comes after those it depends on.
+pub fn Plan.restarts(self) -> List<Restart> {
+  @outcomes
+    .filter_map((service, outcome) => Restart { service, at: try outcome.restart_at })
+    .sorted_by(restart => restart.at)
+}
+
+// When the last service is back. Until then, one may still dial the old primary.
+pub fn Plan.finished_at(self) -> Int { @outcomes.map((_, outcome) => outcome.back_at).max() else 0 }
+
+pub fn Plan.needs_edits(self) -> Bool {
+  @outcomes.any((_, outcome) => outcome.findings.any(finding => not finding.faults.is_empty()))
+}
