@@ -109,6 +109,6 @@ pub fn Plan.restarts(self) -> List<Restart> {
 // When the last service is back. Until then, one may still dial the old primary.
 pub fn Plan.finished_at(self) -> Int { @outcomes.map((_, outcome) => outcome.back_at).max() else 0 }
 
-pub fn Plan.needs_edits(self) -> Bool {
-  @outcomes.any((_, outcome) => outcome.findings.any(finding => not finding.faults.is_empty()))
-}
+pub fn Outcome.needs_edits(self) -> Bool { @findings.any(finding => not finding.faults.is_empty()) }
+
+pub fn Plan.needs_edits(self) -> Bool { @outcomes.any((_, outcome) => outcome.needs_edits()) }

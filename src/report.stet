@@ -1,0 +1,146 @@
+// Writes the plan for a person to read.
+//
+// It works from findings, which hold nothing of a connection string but the hosts that the
+// inventory names too.
+import unicode
+import ./inventory { Inventory }
+import ./plan { Outcome, Plan }
+import ./switch { Route, Server }
+import ./verdicts { Fault, Finding, HostProblem, RestartReason }
+
+pub fn render(inventory: Inventory, plan: Plan) -> Text {
+  databases = inventory.switch.databases
+  heading = [
+    "Switching from {databases.old_primary} to {databases.new_primary}",
+    "Times count from when the old primary stops. The standby is promoted and the aliases change at {duration(inventory.promotion_seconds)}.",
+  ]
+
+  sections = [
+    heading.join("\n"),
+    section("Services", service_lines(plan)),
+    section("Connections", lines_per_finding(plan, connection_lines)),
+    section("Required edits", lines_per_finding(plan, edit_lines)),
+    section("Restart order", restart_lines(plan)),
+    closing(plan),
+  ]
+
+  sections.join("\n\n") + "\n"
+}
+
+fn section(title: Str, lines: [Text]) -> Text {
+  if lines.is_empty() { "{title}\n  none" } else { "{title}\n  {lines.join("\n  ")}" }
+}
+
+fn duration(seconds: Int) -> Text {
+  units = [(seconds / 3600, "h"), (seconds / 60 % 60, "m"), (seconds % 60, "s")]
+  parts = units.filter(((count, _)) => count > 0).map(((count, unit)) => "{count}{unit}")
+  if parts.is_empty() { "0s" } else { parts.join("") }
+}
+
+fn service_lines(plan: Plan) -> List<Text> {
+  if plan.outcomes.is_empty() { return [] }
+  var rows: List<List<Text>> = [["SERVICE", "PREDICTION", "INTERRUPTION"]]
+  for name, outcome in plan.outcomes {
+    rows.push([name, outcome.verdict.title, interruption(outcome)])
+  }
+
+  unicode.format_table(rows, []).lines().map(line => copy line)
+}
+
+fn interruption(outcome: Outcome) -> Text {
+  var text = if outcome.back_at == 0 { "none" } else { "up to {duration(outcome.back_at)}" }
+  if outcome.needs_edits() { text += ", once edited" }
+  if not outcome.waits_for.is_empty() { text += " (needs {outcome.waits_for.join(", ")})" }
+  text
+}
+
+fn lines_per_finding(plan: Plan, lines_for: fn(Str, Finding) -> List<Text>) -> List<Text> {
+  var lines = List<Text>()
+  for service, outcome in plan.outcomes {
+    for finding in outcome.findings { lines += lines_for(service, finding) }
+  }
+
+  lines
+}
+
+fn connection_lines(service: Str, finding: Finding) -> List<Text> {
+  var lines: List<Text> = [
+    "{service}, {finding.role} at {finding.location}: {finding.verdict.title}",
+  ]
+  for at, route in finding.routes { lines.push("  host {at + 1}{route_text(route)}") }
+  for route in finding.overridden { lines.push("  overridden host{route_text(route)}") }
+  for fault in finding.faults { lines.push("  {explain(fault)}") }
+  if finding.restart_reason is some(reason) { lines.push("  {explain_restart(reason)}") }
+  if finding.faults.is_empty() and finding.routes.any(route => route.after.has(:old_primary)) {
+    lines.push("  It may read stale data if the old primary comes back.")
+  }
+
+  lines
+}
+
+fn route_text(route: Route) -> Text {
+  endpoint =
+    route.endpoint else return ": its address or port isn't one of the inventory's databases"
+  var text = ", {endpoint}: {either(route.before)}"
+  if route.after != route.before { text += ", then {either(route.after)}" }
+  if route.stale_seconds is some(seconds) { text += " (remembered for {duration(seconds)})" }
+  text
+}
+
+fn either(servers: [Server]) -> Text { servers.map(server => server.title).join(" or ") }
+
+fn explain(fault: Fault) -> Str {
+  match fault {
+    :unparsed(_) => "The string can't be parsed, so none of it is shown."
+    :wrong_hosts(wrong) => explain_hosts(wrong.problem)
+    :refuses_primary => "It only accepts a standby, so it will refuse the new primary."
+  }
+}
+
+table explain_hosts(problem: HostProblem) -> Str {
+  :left_on_old      => "It leads to the old primary, and not to the new one."
+  :falls_back       => "It can fall back to the old primary."
+  :other_database   => "It can end up on another database."
+  :unknown_server   => "An unknown server could be the old primary under another name."
+  :driver_dependent => "A driver that ignores the query option dials the overridden host."
+}
+
+table explain_restart(reason: RestartReason) -> Str {
+  :never_reconnects => "The service doesn't reconnect by itself."
+  :keeps_answers    => "The service keeps an alias's old answer forever."
+}
+
+fn edit_lines(service: Str, finding: Finding) -> List<Text> {
+  finding.faults.map(fault => "{finding.location} ({service}): {remedy(fault)}")
+}
+
+fn remedy(fault: Fault) -> Text {
+  match fault {
+    :unparsed(problem) => "{problem.remedy}, and check again"
+    :refuses_primary => "remove target_session_attrs or targetServerType"
+    :wrong_hosts(wrong) => {
+      var text = "make {wrong.replacement} the only host"
+      if wrong.has_override { text += ", with no host, hostaddr or port option" }
+      if wrong.problem != :unknown_server { return text }
+      "add its unknown server to the inventory, or else {text}"
+    }
+  }
+}
+
+fn restart_lines(plan: Plan) -> List<Text> {
+  var lines = List<Text>()
+  for at, restart in plan.restarts() {
+    outcome = plan.outcomes[restart.service]
+    var line = "{at + 1}. {restart.service} at {duration(restart.at)}"
+    if not outcome.waits_for.is_empty() { line += ", after {outcome.waits_for.join(", ")}" }
+    if outcome.needs_edits() { line += ", with its edits" }
+    lines.push(line)
+  }
+
+  lines
+}
+
+fn closing(plan: Plan) -> Text {
+  if plan.finished_at() == 0 { return "No service is interrupted." }
+  "Keep the old primary stopped until every service is back, which is expected by {duration(plan.finished_at())}."
+}
