@@ -35,7 +35,11 @@ def split(url: str, option_names: list[str]) -> Parts:
 def split_authority_and_query(rest):
     # Some releases of urlsplit refuse a list of hosts that has an IPv6 address in it. So it gets
     # the text without brackets, and the authority is cut from the original.
-    parts = urlsplit("//" + rest.replace("[", "(").replace("]", ")"))
+    try:
+        parts = urlsplit("//" + rest.replace("[", "(").replace("]", ")"))
+    except ValueError:
+        # It has a character that Unicode normalizes to a delimiter, such as a full-width @.
+        raise SplitError.unescaped() from None
     return rest[:len(parts.netloc)], parts.query
 
 

@@ -19,6 +19,6 @@ port Splitter {
 }
 
 pub fn split(url: Str, option_names: [Str]) -> Parts {
-  // urllib refuses a URL by raising an error that quotes it, so the message is dropped.
-  Splitter.split(url, option_names) catch glue.LibraryError(_) { fail SplitError.malformed }
+  // Any other exception is a bug in splitter.py. Its message may quote the URL, so it's dropped.
+  Splitter.split(url, option_names) catch glue.LibraryError(_) { panic("splitter.py failed") }
 }

@@ -21,7 +21,7 @@ test "a list of hosts is split" {
 }
 
 test "an unescaped character in a password is caught" {
-  character = each("@", "/", "?", "#", "[", "]", "%", " ", "\n", "?x=")
+  character = each("@", "/", "?", "#", "[", "]", "%", " ", "\n", "?x=", "＠", "℀")
 
   // With digits first, what's before the character looks like a host and a port.
   start = each("", "sw", "5432")
@@ -45,7 +45,17 @@ test "other text is refused" {
     [],
   ) fails :not_a_url
   expect split(
-    "postgres://{each("app:secret", "[::1", "[::1]x", "fd00::1", "a℀b")}/shop",
+    "postgres://{each("app:secret", "[::1", "[::1]x", "fd00::1")}/shop",
     [],
   ) fails :malformed
+}
+
+test "no text makes Python fail in another way" (tail: Text, start: Start) {
+  _ = split("postgres://{start.text}{tail}", ["host"]) catch _ {}
+}
+
+table Start | text: Str {
+  authority | ""
+  host      | "u:p@"
+  query     | "db/shop?host="
 }
