@@ -1,0 +1,238 @@
+// Compares whole inventories, from JSON to the plan, with a slow model of the switch. The model
+// tries every lookup at every second, and calls none of the program's code.
+import json
+import ./inventory
+import ./plan { Plan }
+import ./report
+
+// An alias only points to the names below it, so there are no loops.
+type Name = top | middle | low | old_db | new_db | metrics | stranger
+type Seconds = Int where 0 <= it <= 6
+type Pick = Int where 0 <= it <= 11
+
+data AliasDraft { before: Pick, after: Pick, also_after: Pick?, ttl: Seconds }
+data StringDraft { is_writer: Bool, first: Name, second: Name?, host_option: Name? }
+
+data ServiceDraft {
+  strings: [StringDraft?; 2],
+  needs: [Bool; 3],
+  restart: Seconds,
+  reconnects: Bool,
+
+  // It's none for forever.
+  cache: Seconds?,
+}
+
+data World { promotion: Seconds, aliases: [AliasDraft; 3], services: [ServiceDraft; 4] }
+
+// The primaries come up more often than the other names, or few connections would be ready.
+fn picked(alias: Int, pick: Pick, usual: Name) -> Name { Name.all.get(alias + 1 + pick) else usual }
+
+fn World.answers(self, name: Name, is_after: Bool) -> List<Name> {
+  draft = @aliases.get(Int(name)) else return []
+  if not is_after { return [picked(Int(name), draft.before, :old_db)] }
+  var names: List<Name> = [picked(Int(name), draft.after, :new_db)]
+  if draft.also_after is some(pick) { names.push_unique(picked(Int(name), pick, :new_db)) }
+  names
+}
+
+// Every machine that a lookup may give, this long after the aliases changed.
+fn World.lookup(self, name: Name, elapsed: Int) -> Set<Name> {
+  draft = @aliases.get(Int(name)) else return Set.of([name])
+  var answers = List<Name>()
+  if elapsed >= 0 { answers += @answers(name, true) }
+  if elapsed < draft.ttl { answers += @answers(name, false) }
+  Set.of(answers.flat_map(answer => @lookup(answer, elapsed).keys()))
+}
+
+const long_after = 1000
+
+fn World.ends(self, names: [Name], elapsed: Int) -> Set<Name> {
+  Set.of(names.flat_map(name => @lookup(name, elapsed).keys()))
+}
+
+fn StringDraft.in_url(self) -> List<Name> { [some(@first), @second].filter_map(name => name) }
+
+fn StringDraft.dialed(self) -> List<Name> {
+  if @host_option is some(name) { [name] } else { @in_url() }
+}
+
+fn StringDraft.named(self) -> List<Name> { @in_url() + @dialed() }
+
+fn World.is_elsewhere(self, string: StringDraft) -> Bool {
+  [-1, long_after].all(elapsed => @ends(string.named(), elapsed) == Set.of([Name.metrics]))
+}
+
+fn World.works(self, string: StringDraft, elapsed: Int) -> Bool {
+  if string.is_writer {
+    return @ends(string.named(), elapsed) == Set.of([Name.new_db])
+  }
+
+  @ends(string.dialed(), elapsed).has(:new_db)
+}
+
+fn ServiceDraft.used(self) -> List<StringDraft> { @strings.filter_map(string => string) }
+
+fn World.needs(self, service: Int) -> List<Int> {
+  range_of(service).filter(earlier => @services[service].needs[earlier])
+}
+
+fn range_of(size: Int) -> List<Int> { List.filled_by(size, at => at) }
+
+fn quoted(names: [Name]) -> Text { json.encode(names.map(name => "{name}")) }
+
+fn StringDraft.json(self, password: Str) -> Text {
+  var url = "postgres://app:{password}@{@in_url().map(name => "{name}:5432").join(",")}/shop"
+
+  // One port then serves the option's host, however many the URL has.
+  if @host_option is some(name) { url += "?host={name}&port=5432" }
+  role = if @is_writer { "writer" } else { "reader" }
+  "\{\"location\": \"env\", \"role\": \"{role}\", \"url\": {json.quote(url)}}"
+}
+
+// The services are listed with their dependencies last, so that they have to be sorted.
+fn World.json(self, password: Str) -> Text {
+  aliases = range_of(3).map(at => {
+    name = Name.all[at]
+    """
+      \{"name": "{name}", "ttl_seconds": {@aliases[at].ttl},
+       "before": {quoted(@answers(name, false))}, "after": {quoted(@answers(name, true))}}
+      """
+  })
+
+  services = range_of(4).reversed().map(at => {
+    draft = @services[at]
+    cache = if draft.cache is some(seconds) { "{seconds}" } else { `"forever"` }
+    """
+      \{"name": "s{at}", "depends_on": {json.encode(@needs(at).map(needed => "s{needed}"))},
+       "restart_seconds": {draft.restart}, "reconnects": {draft.reconnects},
+       "dns_cache_seconds": {cache},
+       "connections": [{draft.used().map(string => string.json(password)).join(",")}]}
+      """
+  })
+
+  """
+    \{"old_primary": "old_db:5432", "new_primary": "new_db:5432",
+     "other_databases": ["metrics:5432"], "promotion_seconds": {@promotion},
+     "aliases": [{aliases.join(",")}], "services": [{services.join(",")}]}
+    """
+}
+
+fn World.plan(self) -> Plan { plan.make(inventory.parse(@json("secret"))) }
+
+fn World.report(self, password: Str) -> Text {
+  gathered = inventory.parse(@json(password))
+  report.render(gathered, plan.make(gathered))
+}
+
+test "edits are required for just the strings that don't work in the end" (world: World) {
+  predicted = world.plan()
+  for at, draft in world.services {
+    outcome = predicted.outcomes["s{at}"]
+    for index, string in draft.used() {
+      finding = outcome.findings[index]
+      expect (finding.verdict == :unaffected) == world.is_elsewhere(string)
+      expect finding.faults.is_empty()
+        == (world.is_elsewhere(string) or world.works(string, long_after))
+      if string.is_writer and world.ends(string.named(), long_after).has(:old_db) {
+        expect outcome.verdict is :unknown | :stays_behind
+      }
+    }
+  }
+}
+
+test "no service is given an old answer once it has restarted or is said to be back" (
+  world: World,
+) {
+  predicted = world.plan()
+  for at, draft in world.services {
+    outcome = predicted.outcomes["s{at}"]
+    for string in draft.used() {
+      if not world.works(string, long_after) { continue }
+      names = string.named()
+      in_the_end = world.ends(names, long_after)
+      if range_of(8).all(second => world.ends(names, second - 1) == in_the_end) { continue }
+
+      // This is the earliest lookup whose answer the service may still hold.
+      looked_up_at = outcome.restart_at else {
+        expect draft.reconnects
+        outcome.back_at - (draft.cache else panic("it would keep the old answer"))
+      }
+
+      for later in 0..8 {
+        expect world.ends(names, looked_up_at + later - world.promotion) == in_the_end
+      }
+    }
+  }
+}
+
+fn World.depends(self, service: Int, other: Int) -> Bool {
+  @needs(service).any(needed => needed == other or @depends(needed, other))
+}
+
+test "a service restarts after all that it depends on, directly or not" (world: World) {
+  predicted = world.plan()
+  order = predicted.restarts().map(restart => copy restart.service)
+  for at in 0..4 {
+    outcome = predicted.outcomes["s{at}"]
+    expect order.has("s{at}") == (outcome.verdict is :needs_restart | :unknown | :stays_behind)
+    for other in 0..4 {
+      if not world.depends(at, other) { continue }
+      needed = predicted.outcomes["s{other}"]
+      expect outcome.back_at >= needed.back_at
+      if outcome.restart_at is some(start) { expect start >= needed.back_at }
+      if order.find("s{at}") is some(position) { expect not order[position..].has("s{other}") }
+    }
+  }
+}
+
+test "making the host edits leaves none to make" (original: World) {
+  var world = copy original
+  predicted = world.plan()
+  for at in 0..4 {
+    var findings = predicted.outcomes["s{at}"].findings.reversed()
+    for edit slot in world.services[at].strings {
+      string = slot else continue
+      if (findings.pop() else panic("each string has one")).faults is [:wrong_hosts(wrong)] {
+        first = Name.from_name(wrong.replacement.host.name) else panic("it's one of the names")
+        slot = StringDraft { ..string, first, second: none, host_option: none }
+      }
+    }
+  }
+
+  expect not world.plan().needs_edits()
+}
+
+// Pieces that could pass for a host, a port or an option if a password were split at them.
+table Piece | text: Str {
+  word      | "hunter"
+  digits    | "5432"
+  host      | "new_db"
+  option    | "host=old_db"
+  at        | "@"
+  slash     | "/"
+  colon     | ":"
+  comma     | ","
+  question  | "?"
+  ampersand | "&"
+  hash      | "#"
+  percent   | "%z"
+  escape    | "%40"
+  open      | "["
+  close     | "]"
+  quote     | "\""
+  newline   | "\n"
+  wide_at   | "＠"
+}
+
+test "the report says nothing of a password, but whether it can be parsed" (
+  world: World,
+  pieces: List<Piece>,
+) {
+  printed = world.report(pieces.map(piece => piece.text).join(""))
+  must_be_escaped = pieces.any(piece => {
+    piece is :at | :slash | :question | :hash | :percent | :open | :close | :newline | :wide_at
+  })
+
+  expect printed == world.report(if must_be_escaped { "#" } else { "plain" })
+}
