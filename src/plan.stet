@@ -2,7 +2,9 @@
 //
 // Times are in seconds from the moment when the old primary is stopped.
 import ./inventory { Inventory, Label, Service }
-import ./verdicts { Finding, Verdict }
+import ./verdicts {
+  Finding, Verdict, is_for_other_databases, is_safe_to_write, outlasts_old_answers,
+}
 
 pub data Outcome {
   // The worst of its connections' verdicts.
@@ -24,10 +26,50 @@ pub data Plan { outcomes: Map<Label, Outcome> }
 
 spec fn comes_after(outcome: Outcome, needed: Outcome) -> Bool {
   outcome.back_at >= needed.back_at
-    and if outcome.restart_at is some(start) { start >= needed.back_at }
+    and if outcome.restart_at is some(start) { outcome.back_at >= start >= needed.back_at }
+}
+
+// A service that's let through without edits has no writer that could reach the old primary, and no
+// string that couldn't be parsed.
+spec fn is_fair_verdict(inventory: Inventory, service: Service, outcome: Outcome) -> Bool {
+  if outcome.verdict is :unaffected | :ready | :needs_restart {
+    every connection in service.connections {
+      connection.address is :parsed(_)
+        and if connection.role == :writer {
+          is_safe_to_write(inventory.switch, connection)
+            or is_for_other_databases(inventory.switch, connection)
+        }
+    }
+  }
+}
+
+// When it makes the first lookup that it's counted on to get right, from when the aliases change.
+spec fn first_trusted_lookup(inventory: Inventory, service: Service, outcome: Outcome) -> Int? {
+  if outcome.restart_at is some(start) { return start - inventory.promotion_seconds }
+  :seconds(cached) = service.dns_cache else return none
+  outcome.back_at - cached - inventory.promotion_seconds
+}
+
+spec fn waits_for_new_answers(inventory: Inventory, service: Service, outcome: Outcome) -> Bool {
+  if outcome.verdict is :ready | :needs_restart {
+    every connection in service.connections {
+      is_for_other_databases(inventory.switch, connection)
+        or outlasts_old_answers(
+          inventory.switch,
+          connection,
+          first_trusted_lookup(inventory, service, outcome),
+        )
+    }
+  }
 }
 
 pub fn make(inventory: Inventory) -> Plan {
+  claim every service in inventory.services {
+    result.outcomes.get(service.name) is some(outcome)
+      and is_fair_verdict(inventory, service, outcome)
+      and waits_for_new_answers(inventory, service, outcome)
+  }
+
   claim every service in inventory.services {
     result.outcomes.get(service.name) is some(outcome) and every name in service.depends_on {
       result.outcomes.get(name) is some(needed) and comes_after(outcome, needed)
@@ -44,6 +86,8 @@ pub fn make(inventory: Inventory) -> Plan {
 }
 
 fn outcome_of(inventory: Inventory, service: Service, earlier: Map<Label, Outcome>) -> Outcome {
+  claim is_fair_verdict(inventory, service, result)
+  claim waits_for_new_answers(inventory, service, result)
   claim every name in service.depends_on {
     earlier.get(name) is some(needed) and comes_after(result, needed)
   }

@@ -100,7 +100,20 @@ pub spec fn Switch.only_reaches_new_primary(self, endpoint: Endpoint) -> Bool {
     }
 }
 
+// Whether it can only end at the other databases, and at neither primary.
+pub spec fn Switch.only_reaches_others(self, endpoint: Endpoint) -> Bool {
+  every machine: Endpoint {
+    if can_end_at(@aliases, :after, endpoint, machine) {
+      @other_machines.has(machine)
+        and not @old_machines.has(machine)
+        and not @new_machines.has(machine)
+    }
+  }
+}
+
 pub fn Switch.route(self, endpoint: Endpoint) -> Route {
+  claim if result.ends_only_at(:other) { @only_reaches_others(endpoint) }
+  claim result.stale_seconds == @aliases.stale_seconds(endpoint.host)
   claim result.ends_only_at(:new_primary) == @only_reaches_new_primary(endpoint)
 
   before = @servers(:before, endpoint)

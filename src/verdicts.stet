@@ -57,9 +57,31 @@ pub spec fn is_safe_to_write(switch: Switch, connection: Connection) -> Bool {
     and (every endpoint in target.overridden { switch.only_reaches_new_primary(endpoint) })
 }
 
+pub spec fn is_for_other_databases(switch: Switch, connection: Connection) -> Bool {
+  connection.address is :parsed(target)
+    and (every endpoint in target.endpoints { switch.only_reaches_others(endpoint) })
+    and (every endpoint in target.overridden { switch.only_reaches_others(endpoint) })
+}
+
+// Whether `seconds` covers the TTL of each changing alias that the connection's hosts lead through.
+pub spec fn outlasts_old_answers(switch: Switch, connection: Connection, seconds: Int?) -> Bool {
+  connection.address is :parsed(target) and every endpoint in target.endpoints {
+    every name, alias in switch.aliases.by_name {
+      if switch.aliases.leads_to(:after, endpoint.host, name) and alias.is_changed() {
+        seconds is some(waited) and waited >= alias.ttl_seconds
+      }
+    }
+  }
+}
+
 pub fn judge(switch: Switch, service: Service, connection: Connection) -> Finding {
   claim if connection.role == :writer {
     (result.verdict is :ready | :needs_restart) == is_safe_to_write(switch, connection)
+  }
+
+  claim if result.verdict == :unaffected { is_for_other_databases(switch, connection) }
+  claim if result.verdict is :ready | :needs_restart {
+    outlasts_old_answers(switch, connection, result.stale_seconds)
   }
 
   claim if connection.address is :unparsed(problem) {
@@ -95,6 +117,11 @@ fn judge_target(
   require connection.address == :parsed(target)
   claim if connection.role == :writer {
     (result.verdict is :ready | :needs_restart) == is_safe_to_write(switch, connection)
+  }
+
+  claim if result.verdict == :unaffected { is_for_other_databases(switch, connection) }
+  claim if result.verdict is :ready | :needs_restart {
+    outlasts_old_answers(switch, connection, result.stale_seconds)
   }
 
   routes = target.endpoints.map(endpoint => switch.route(endpoint))
