@@ -15,13 +15,23 @@ pub fn Alias.is_changed(self) -> Bool {
   not (@before.all(host => @after.has(host)) and @after.all(host => @before.has(host)))
 }
 
-pub type Aliases { pub readonly by_name: Map<Host, Alias> }
+fn Alias.changed_ttl(self) -> u32? {
+  if @is_changed() { @ttl_seconds } else { none }
+}
+
+pub type Aliases {
+  pub readonly by_name: Map<Host, Alias>,
+
+  // The longest TTL of any alias that changes.
+  pub readonly longest_stale_seconds: u32?,
+}
 
 // Each host points to the next, and the last points to the first.
 pub data AliasLoop { phase: Phase, hosts: List<Host> }
 
 pub fn Aliases.new(take by_name: Map<Host, Alias>) -> Aliases {
-  aliases = Aliases { by_name }
+  changed_ttls = by_name.filter_map((_, alias) => alias.changed_ttl())
+  aliases = Aliases { by_name, longest_stale_seconds: changed_ttls.max() }
   names = aliases.by_name.keys()
   for phase in Phase.all {
     links = names.flat_map(name => aliases.answers(phase, name).map(answer => (name, answer)))
@@ -113,15 +123,5 @@ pub fn Aliases.stale_seconds(self, start: Host) -> u32? {
     }
   }
 
-  @follow(:after, start).keys().filter_map(name => @changed_ttl(name)).max()
-}
-
-// The same for a lookup of any name at all.
-pub fn Aliases.longest_stale_seconds(self) -> u32? {
-  @by_name.keys().filter_map(name => @changed_ttl(name)).max()
-}
-
-fn Aliases.changed_ttl(self, name: Host) -> u32? {
-  alias = try @by_name.get(name)
-  if alias.is_changed() { alias.ttl_seconds } else { none }
+  @follow(:after, start).keys().filter_map(name => (try @by_name.get(name)).changed_ttl()).max()
 }

@@ -20,7 +20,7 @@ pub type Switch {
   // meant before the switch, and the new one is the machine that its name means after.
   pub readonly old_machines: List<Endpoint>,
   pub readonly new_machines: List<Endpoint>,
-  pub readonly other_machines: List<Endpoint>,
+  pub readonly other_machines: Set<Endpoint>,
 }
   claim every machine: Endpoint {
     @old_machines.has(machine) == can_end_at(@aliases, :before, @databases.old_primary, machine)
@@ -35,9 +35,9 @@ pub data SameServer { machine: Endpoint }
 pub fn Switch.new(take databases: Databases, take aliases: Aliases) -> Switch {
   old_machines = machines_of(aliases, :before, databases.old_primary)
   new_machines = machines_of(aliases, :after, databases.new_primary)
-  other_machines = databases.others.flat_map(other => {
+  other_machines = Set.of(databases.others.flat_map(other => {
     machines_of(aliases, :before, other) + machines_of(aliases, :after, other)
-  })
+  }))
 
   for machine in old_machines {
     if new_machines.has(machine) or other_machines.has(machine) { fail SameServer { machine } }

@@ -90,7 +90,7 @@ pub fn judge(switch: Switch, service: Service, connection: Connection) -> Findin
       role: connection.role,
       verdict: :unknown,
       faults: [:unparsed(problem)],
-      stale_seconds: switch.aliases.longest_stale_seconds(),
+      stale_seconds: switch.aliases.longest_stale_seconds,
     }
   }
 
@@ -103,7 +103,7 @@ pub fn judge(switch: Switch, service: Service, connection: Connection) -> Findin
       role: connection.role,
       verdict: :unknown,
       faults: [:unparsed(problem)],
-      stale_seconds: switch.aliases.longest_stale_seconds(),
+      stale_seconds: switch.aliases.longest_stale_seconds,
     }
   }
 }
