@@ -14,3 +14,17 @@
 4. A password is never printed.
 5. A string that can't be parsed is identified only by its location, and is never called ready.
 6. The interruption that's printed allows for every remembered answer, and for every service that's depended on.
+
+## Other rules
+- A service gets the worst prediction of its connections. A dependency lengthens its interruption, but doesn't change its prediction or make it restart.
+- A reader is ready if any of its hosts can reach the new primary. If another leads to the old one, it gets a warning.
+- A writer that can end up on one of the other databases, as well as on a primary, stays behind.
+- A connection that only accepts a standby (`target_session_attrs=standby` or `read-only`, `targetServerType=secondary` or `slave`) stays behind.
+- A connection that was on the standby all along needs no restart. A reader there isn't interrupted.
+- TTLs along a chain of aliases overlap, so the longest one that changes counts. A service's own cache is added to that.
+- A service with an unparsed string is timed by the slowest alias that changes, since it may turn out to use any.
+- The suggested host is the string's first that leads only to the new primary, or else the new primary itself.
+- Hosts are compared without regard to case, a final dot or how an IP address is spelled. Search domains aren't applied, and a missing port is the scheme's default, whatever the service's environment says.
+- A string is unparsed if it has a space, a `#`, a stray `%`, an `@` other than the one before the host, a bracket in its user or password, or an option with no `=`. So is one that uses a socket or a service file, names no host, repeats an option that chooses the server, or is in libpq's `key=value` form.
+- Options that don't choose the server aren't checked.
+- The inventory is refused if it has an unknown field, a loop of aliases or of dependencies, a repeated alias or service, a dependency that isn't listed, or a primary that's the same server as another of its databases. So is a service name or location that looks as if it holds a password.
