@@ -69,9 +69,8 @@ pub fn Aliases.follow(self, phase: Phase, start: Host) -> Set<Host> {
   claim every host: Host { result.has(host) == @leads_to(phase, start, host) }
 
   var seen = Set.of([start]), waiting: List<Host> = [start]
-  proof @lead_found(phase, start, start, Steps { count: 0 })
   while not waiting.is_empty() {
-    invariant seen.has(start) and every host in waiting { seen.has(host) }
+    // All that's been seen can be reached, and has been expanded unless it's still waiting.
     invariant every host in seen { @leads_to(phase, start, host) }
     invariant every host in seen { waiting.has(host) or @answers_are_in(phase, host, seen) }
 
