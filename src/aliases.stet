@@ -12,6 +12,8 @@ pub type Answers = List<Host> where not it.is_empty(), "can't be empty"
 pub data Alias { before: Answers, after: Answers, ttl_seconds: u32 }
 
 pub fn Alias.is_changed(self) -> Bool {
+  claim result == any host: Host { @before.has(host) != @after.has(host) }
+
   not (@before.all(host => @after.has(host)) and @after.all(host => @before.has(host)))
 }
 
@@ -43,6 +45,12 @@ pub fn Aliases.new(take by_name: Map<Host, Alias>) -> Aliases {
 
 // A host that isn't an alias has no answers. It's a machine, where a lookup ends.
 pub fn Aliases.answers(self, phase: Phase, name: Host) -> [Host] {
+  claim if @by_name.get(name) is some(listed) {
+    result == if phase == :after { listed.after } else { listed.before }
+  } else {
+    result.is_empty()
+  }
+
   alias = @by_name.get(name) else return []
   match phase {
     :before => alias.before
