@@ -5,6 +5,7 @@
 - **Is a writer safe if it lists both primaries, with `target_session_attrs=read-write`?** We say no, since the old primary may come back writable.
 - **Which host counts when a query option overrides it?** The option's, as in libpq. But some drivers ignore such options, so a writer is ready only if the overridden host leads to the new primary too.
 - **What is predicted for a string that can't be parsed, or a host that the inventory doesn't name?** The spec has three predictions, and any of them would be a guess. We say "unknown", and require an edit.
+- **Can a string with an option that we don't know be ready?** We say no, since it may choose the server, as `localSocket` and `socketFactory` do. So a harmless option that's missing from src/drivers.stet makes a string "unknown", until it's added there or left out of the inventory.
 - **Which databases?** The spec names none. We read the URLs of PostgreSQL, MySQL and MariaDB, with or without `jdbc:`.
 
 ## Rules that must always hold
@@ -26,5 +27,6 @@
 - The suggested host is the string's first that leads only to the new primary, or else the new primary itself.
 - Hosts are compared without regard to case, a final dot or how an IP address is spelled. Search domains aren't applied, and a missing port is the scheme's default, whatever the service's environment says.
 - A string is unparsed if it has a space, a `#`, a stray `%`, an `@` other than the one before the host, a bracket in its user or password, or an option with no `=`. So is one that uses a socket or a service file, names no host, repeats an option that chooses the server, or is in libpq's `key=value` form.
-- Options that don't choose the server aren't checked.
+- A string is also unparsed if it has an option, a `+driver`, or a value of `target_session_attrs` or `targetServerType` that src/drivers.stet doesn't list. The values of options that don't choose the server aren't checked.
+- In a MySQL or MariaDB URL, `localhost` counts as a socket, as it does for their own clients.
 - The inventory is refused if it has an unknown field, a loop of aliases or of dependencies, a repeated alias or service, a dependency that isn't listed, or a primary that's the same server as another of its databases. So is a service name or location that looks as if it holds a password.

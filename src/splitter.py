@@ -29,7 +29,10 @@ def split(url: str, option_names: list[str]) -> Parts:
         raise SplitError.unescaped()
 
     entries = [split_entry(entry) for entry in host_list.split(",")] if host_list else []
-    return Parts(scheme[1].lower(), entries, pick_options(query, option_names))
+    options = split_options(query)
+    wanted = [QueryOption(name, value) for name, value in options if name in option_names]
+    other_names = [name for name, _ in options if name not in option_names]
+    return Parts(scheme[1].lower(), entries, wanted, other_names)
 
 
 def split_authority_and_query(rest):
@@ -50,10 +53,10 @@ def split_entry(text):
     return Entry(unquote(entry["ipv6"] or entry["name"] or ""), entry["port"] or "")
 
 
-def pick_options(query, option_names):
+def split_options(query):
     try:
         pairs = parse_qsl(query.removesuffix("&"), keep_blank_values=True, strict_parsing=True)
     except ValueError:
         # An option with no = is what an & in a password leaves behind.
         raise SplitError.unescaped() from None
-    return [QueryOption(name.lower(), value) for name, value in pairs if name.lower() in option_names]
+    return [(name.lower(), value) for name, value in pairs]

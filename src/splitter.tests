@@ -2,11 +2,12 @@ fn entries_of(url: Str) -> List<Text> {
   split(url, []).entries.map(entry => "{entry.host} {entry.port}")
 }
 
-test "only the scheme, the hosts and the wanted options come back" {
+test "only the scheme, the hosts, the options' names and the wanted values come back" {
   expect split("Postgres://app:s%40cret@db:5433/shop?password=x&HOST=a%2Cb", ["host"]) == Parts {
     scheme: "postgres",
     entries: [Entry { host: "db", port: "5433" }],
     options: [QueryOption { name: "host", value: "a,b" }],
+    other_option_names: ["password"],
   }
 
   expect split("jdbc:postgresql://db/shop", []).scheme == "postgresql"

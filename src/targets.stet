@@ -1,5 +1,6 @@
 // Works out which hosts a connection string dials, by libpq's rules.
-import ./hosts { Endpoint, Host, Port }
+import ./drivers { Family }
+import ./hosts { Endpoint, Host }
 import ./splitter { Entry, Parts }
 
 pub data Target {
@@ -25,21 +26,15 @@ pub table Unparsed | remedy: Str {
   uneven_lists     | "give it one port, or as many ports and hostaddr values as hosts"
   repeated_option  | "give each option that chooses the server only once"
   set_elsewhere    | "name the host in the URL, in place of a socket, a service file or a default"
+  mysql_localhost  | "write the host as an IP address, since some drivers take it for a socket"
+  unknown_option   | "make sure that no unusual option chooses the server, leave those out of the inventory"
 }
 
 const override_options: List<Str> = ["host", "hostaddr", "port"]
 const session_options: List<Str> = ["target_session_attrs", "targetservertype"]
 
-// These send a connection somewhere that the string doesn't show, or only in some drivers.
-const redirecting_options: List<Str> = [
-  "service", "socket", "socketpath", "unix_socket", "pghost", "pgport",
-]
-
-const standby_only_values: List<Str> = ["standby", "read-only", "secondary", "slave"]
-
 pub fn parse(url: Str) -> Target {
-  wanted = override_options + session_options + redirecting_options
-  parts = splitter.split(url, wanted) catch problem {
+  parts = splitter.split(url, override_options + session_options) catch problem {
     fail match problem {
       :not_a_url => Unparsed.not_a_url
       :unescaped => Unparsed.unescaped
@@ -51,10 +46,13 @@ pub fn parse(url: Str) -> Target {
 }
 
 fn target_of(parts: Parts) -> Target {
-  default_port = default_port_of(parts.scheme) else fail Unparsed.unknown_scheme
+  family = drivers.family_of(parts.scheme) else fail Unparsed.unknown_scheme
   options = Map.of(parts.options, option => (option.name, option.value))
   if options.size < parts.options.size { fail Unparsed.repeated_option }
-  if redirecting_options.any(name => options.has(name)) { fail Unparsed.set_elsewhere }
+  for name in parts.other_option_names {
+    if drivers.redirecting_options.has(name) { fail Unparsed.set_elsewhere }
+    if not drivers.harmless_options.has(name) { fail Unparsed.unknown_option }
+  }
 
   // The URL's own hosts give way to the host option, and that gives way to hostaddr.
   url_hosts = parts.entries.map(entry => copy entry.host)
@@ -64,31 +62,27 @@ fn target_of(parts: Parts) -> Target {
   ports = option_list(options, "port") else copy url_ports
   if dialed.all(host => host.is_empty()) { fail Unparsed.set_elsewhere }
 
-  endpoints = pair_up(dialed, ports, default_port)
+  endpoints = pair_up(dialed, ports, family)
   var written = List<Endpoint>()
-  if url_hosts != [""] { written += pair_up(url_hosts, url_ports, default_port) }
+  if url_hosts != [""] { written += pair_up(url_hosts, url_ports, family) }
   if names != [""] and not names.is_empty() {
     if names.size != dialed.size { fail Unparsed.uneven_lists }
-    written += pair_up(names, ports, default_port)
+    written += pair_up(names, ports, family)
   }
 
   Target {
     overridden: Set.of(written).difference(Set.of(endpoints)).keys(),
     endpoints,
     has_override: override_options.any(name => options.has(name)),
-    refuses_primary: session_options.any(name => {
-      options.get(name) is some(value) and standby_only_values.has(value)
-    }),
+    refuses_primary: refuses_primary(options),
   }
 }
 
-fn default_port_of(scheme: Str) -> Port? {
-  (database, _driver) = scheme.cut('+')
-  match database {
-    "postgres" | "postgresql" => 5432
-    "mysql" | "mysql2" | "mariadb" => 3306
-    else => none
-  }
+fn refuses_primary(options: Map<Text, Text>) -> Bool {
+  values = session_options.filter_map(name => copy (try options.get(name)))
+  if values.any(value => drivers.standby_only_values.has(value)) { return true }
+  if values.all(value => drivers.primary_accepting_values.has(value)) { return false }
+  fail Unparsed.unknown_option
 }
 
 fn option_list(options: Map<Text, Text>, name: Str) -> List<Text>? {
@@ -96,7 +90,7 @@ fn option_list(options: Map<Text, Text>, name: Str) -> List<Text>? {
 }
 
 // A single port serves every host, and an empty one stands for the default.
-fn pair_up(names: [Text], ports: [Text], default_port: Port) -> List<Endpoint> {
+fn pair_up(names: [Text], ports: [Text], family: Family) -> List<Endpoint> {
   if ports.size > 1 and ports.size != names.size { fail Unparsed.uneven_lists }
   var endpoints = List<Endpoint>()
   for at, name in names {
@@ -107,13 +101,15 @@ fn pair_up(names: [Text], ports: [Text], default_port: Port) -> List<Endpoint> {
     }
 
     port = if written.is_empty() {
-      default_port
+      family.default_port
     } else {
       hosts.read_port(written) else fail Unparsed.bad_host
     }
 
     if name.starts_with("/") { fail Unparsed.set_elsewhere }
-    endpoints.push(Endpoint { host: Host.read(name) else fail Unparsed.bad_host, port })
+    host = Host.read(name) else fail Unparsed.bad_host
+    if family == :mysql and host.name == "localhost" { fail Unparsed.mysql_localhost }
+    endpoints.push(Endpoint { host, port })
   }
 
   endpoints

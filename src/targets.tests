@@ -64,3 +64,48 @@ test "a host that's set outside the string is refused" {
     "postgres://{each("/x", "a?host=", "?host=/run/pg", "%2Frun/x", "a?service=s", "a?PGHOST=b")}"
   ) fails :set_elsewhere
 }
+
+test "a string that uses a socket is refused" {
+  expect parse(
+    each(
+      "jdbc:mariadb://db/d?localSocket=/run/mysqld.sock",
+      "jdbc:postgresql://db/d?socketFactory=com.google.cloud.sql.postgres.SocketFactory&cloudSqlInstance=p:r:pg-a",
+      "jdbc:mariadb://db/d?user=u&pipe=MySQL",
+      "postgresql+pg8000://db/d?unix_sock=/run/pg",
+    )
+  ) fails :set_elsewhere
+
+  expect parse(
+    "mysql2://{each("localhost:3307", "db,LocalHost", "db?host=localhost")}"
+  ) fails :mysql_localhost
+  expect dialed("postgres://localhost") == "localhost:5432"
+  expect dialed("mysql://127.0.0.1") == "127.0.0.1:3306"
+}
+
+test "an option, a value or a driver that isn't known is refused" {
+  option = each(
+    "socksProxyHost=old",
+    "read_default_file=/etc/my.cnf",
+    "dnsSrv=true",
+    "host[]=old",
+    "+host=old",
+    "=old",
+    "sslmode=require&not_invented_yet=1",
+    "targetServerType=SECONDARY",
+  )
+
+  expect parse("postgres://db/d?{option}") fails :unknown_option
+  expect parse(each("jdbc:mysql+srv://db/d", "mysql+pyodbc://db")) fails :unknown_scheme
+}
+
+test "everyday options change nothing" {
+  query = each(
+    "sslmode=verify-full&sslrootcert=/etc/ca.pem&application_name=api&connect_timeout=5",
+    "useSSL=true&serverTimezone=UTC&socketTimeout=30&characterEncoding=utf8",
+    "schema=public&connection_limit=5&socket_timeout=3",
+    "targetServerType=preferSecondary&loadBalanceHosts=true",
+    "pool=5&pool=6",
+  )
+
+  expect parse("postgres://a,b/x?{query}") == parse("postgres://a,b/x")
+}

@@ -1,0 +1,76 @@
+// What's known of the database drivers: their schemes, and what their options do.
+//
+// Drivers have too many ways to dial somewhere else for a list of those to be complete. So these
+// lists say what's understood, and a string with anything else is unparsed.
+import ./hosts { Port }
+
+pub table Family | default_port: Port {
+  postgres       | 5432
+  mysql          | 3306
+}
+
+// What may follow a + in a scheme. With srv or pyodbc, the URL's host isn't the one that's dialed.
+const direct_drivers = word_set("""
+  asyncpg pg8000 psycopg psycopg2 psycopg2cffi psycopg_async pygresql
+  aiomysql asyncmy cymysql mariadbconnector mysqlconnector mysqldb pymysql
+  """)
+
+pub fn family_of(scheme: Str) -> Family? {
+  (database, driver) = scheme.cut('+')
+  if driver is some(name) and not direct_drivers.has(name) { return none }
+  match database {
+    "postgres" | "postgresql" => :postgres
+    "mysql" | "mysql2" | "mariadb" => :mysql
+    else => none
+  }
+}
+
+// Options that have no say in which server is dialed, in lower case. The paragraphs are for libpq,
+// the JDBC drivers, and the other drivers and their frameworks.
+pub const harmless_options = word_set("""
+  application_name channel_binding client_encoding connect_timeout dbname fallback_application_name
+  gssdelegation gssencmode gsslib keepalives keepalives_count keepalives_idle keepalives_interval
+  krbsrvname load_balance_hosts options passfile password replication require_auth requiressl
+  ssl_max_protocol_version ssl_min_protocol_version sslcert sslcertmode sslcompression sslcrl
+  sslcrldir sslkey sslmode sslnegotiation sslpassword sslrootcert sslsni tcp_user_timeout user
+
+  allowloadlocalinfile allowmultiqueries allowpublickeyretrieval applicationname
+  assumeminserverversion autoreconnect autosave binarytransfer cacheprepstmts cacheresultsetmetadata
+  cacheserverconfiguration cancelsignaltimeout characterencoding charactersetresults
+  clientcertificatekeystorepassword clientcertificatekeystoreurl connectionattributes
+  connectioncollation connectiontimezone connecttimeout createdatabaseifnotexist currentschema
+  defaultfetchsize defaultrowfetchsize elidesetautocommits enabledtlsprotocols hostrecheckseconds
+  keystore keystorepassword loadbalancehosts loggerlevel logintimeout maintaintimestats
+  maxallowedpacket maxreconnects preferquerymode preparedstatementcachequeries preparethreshold
+  prepstmtcachesize prepstmtcachesqllimit readonly rewritebatchedinserts
+  rewritebatchedstatements serversslcert servertimezone sessionvariables sockettimeout sslfactory
+  sslhostnameverifier stringtype tcpkeepalive tcpnodelay tinyint1isbit
+  trustcertificatekeystorepassword trustcertificatekeystoreurl trustservercertificate truststore
+  truststorepassword usecompression usecursorfetch usejdbccomplianttimezoneshift
+  uselegacydatetimecode uselocalsessionstate useserverprepstmts usessl useunicode
+  verifyservercertificate zerodatetimebehavior
+
+  autocommit charset checkout_timeout collation compress connection_limit connectionlimit database
+  encoding idle_in_transaction_session_timeout idle_timeout init_command loc local_infile
+  lock_timeout multiplestatements parsetime passwd pgbouncer pool pool_max_conns pool_min_conns
+  pool_size pool_timeout prepared_statement_cache_size prepared_statements query_timeout
+  read_timeout readtimeout reconnect schema search_path socket_timeout sql_mode ssl ssl-ca ssl-mode
+  ssl_ca ssl_cert ssl_key ssl_mode ssl_verify_cert ssl_verify_identity sslaccept sslca sslidentity
+  statement_cache_size statement_timeout timeout timezone tls use_unicode username write_timeout
+  writetimeout
+  """)
+
+// The commonest options that dial somewhere else. They only get a more exact remedy than an
+// unknown option does.
+pub const redirecting_options = word_set("""
+  cloudsqlinstance localsocket pghost pgport pipe service socket socketfactory socketpath
+  unix_sock unix_socket
+  """)
+
+// The values of target_session_attrs and targetServerType.
+pub const standby_only_values = word_set("standby read-only secondary slave")
+pub const primary_accepting_values = word_set("""
+  any read-write primary prefer-standby master preferPrimary preferSecondary preferSlave
+  """)
+
+fn word_set(text: Str) -> Set<Text> { Set.of(text.words().map(word => copy word)) }
