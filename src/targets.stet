@@ -33,7 +33,52 @@ pub table Unparsed | remedy: Str {
 const override_options: List<Str> = ["host", "hostaddr", "port"]
 const session_options: List<Str> = ["target_session_attrs", "targetservertype"]
 
+// The items of an option's value, or `otherwise` if the string doesn't have that option.
+spec fn listed(parts: Parts, name: Str, otherwise: [Text]) -> [Text] {
+  option = parts.options.first_where(each => each.name == name) else return otherwise
+  comma_separated(option.value)
+}
+
+spec fn port_at(ports: [Text], at: Int) -> Text {
+  ports.get(if ports.size == 1 { 0 } else { at }) else ""
+}
+
+spec fn endpoint_of(host: Text, port: Text, family: Family) -> Endpoint? {
+  Endpoint {
+    host: try Host.read(host),
+    port: if port == "" { family.default_port } else { try hosts.read_port(port) },
+  }
+}
+
+spec fn Target.has(self, endpoint: Endpoint?) -> Bool {
+  endpoint is some(valid) and (@endpoints.has(valid) or @overridden.has(valid))
+}
+
+spec fn dials_as_libpq_does(parts: Parts, family: Family, target: Target) -> Bool {
+  dialed = listed(parts, "hostaddr", listed(parts, "host", parts.entries.map(entry => entry.host)))
+  ports = listed(parts, "port", parts.entries.map(entry => entry.port))
+  target.endpoints.size == dialed.size and dialed.size > 0 and every at in 0..dialed.size {
+    target.endpoints[at] == endpoint_of(dialed[at], port_at(ports, at), family)
+  }
+}
+
+// Whichever of the string's hosts a driver prefers, it's there to be judged.
+spec fn hides_no_host(parts: Parts, family: Family, target: Target) -> Bool {
+  ports = listed(parts, "port", parts.entries.map(entry => entry.port))
+  (every entry in parts.entries {
+    entry.host == "" or target.has(endpoint_of(entry.host, entry.port, family))
+  })
+    and (every at, host in listed(parts, "host", []) {
+      host == "" or target.has(endpoint_of(host, port_at(ports, at), family))
+    })
+    and every name in parts.other_option_names { drivers.harmless_options.has(name) }
+}
+
 pub fn parse(url: Str) -> Target {
+  claim if succeeds {
+    any splitter.split(given, _) returned split { given == url and result == target_of(split) }
+  }
+
   parts = splitter.split(url, override_options + session_options) catch problem {
     fail match problem {
       :not_a_url => Unparsed.not_a_url
@@ -46,9 +91,23 @@ pub fn parse(url: Str) -> Target {
 }
 
 fn target_of(parts: Parts) -> Target {
+  claim if succeeds {
+    drivers.family_of(parts.scheme) is some(known)
+      and dials_as_libpq_does(parts, known, result)
+      and hides_no_host(parts, known, result)
+  }
+
+  claim if succeeds {
+    result.refuses_primary == any option in parts.options {
+      session_options.has(option.name) and drivers.standby_only_values.has(option.value)
+    }
+  }
+
   family = drivers.family_of(parts.scheme) else fail Unparsed.unknown_scheme
-  options = Map.of(parts.options, option => (option.name, option.value))
-  if options.size < parts.options.size { fail Unparsed.repeated_option }
+  if parts.options.any(option => parts.options.count(each => each.name == option.name) > 1) {
+    fail Unparsed.repeated_option
+  }
+
   for name in parts.other_option_names {
     if drivers.redirecting_options.has(name) { fail Unparsed.set_elsewhere }
     if not drivers.harmless_options.has(name) { fail Unparsed.unknown_option }
@@ -57,9 +116,9 @@ fn target_of(parts: Parts) -> Target {
   // The URL's own hosts give way to the host option, and that gives way to hostaddr.
   url_hosts = parts.entries.map(entry => copy entry.host)
   url_ports = parts.entries.map(entry => copy entry.port)
-  names = option_list(options, "host") else copy url_hosts
-  dialed = option_list(options, "hostaddr") else copy names
-  ports = option_list(options, "port") else copy url_ports
+  names = option_list(parts, "host") else copy url_hosts
+  dialed = option_list(parts, "hostaddr") else copy names
+  ports = option_list(parts, "port") else copy url_ports
   if dialed.all(host => host.is_empty()) { fail Unparsed.set_elsewhere }
 
   endpoints = pair_up(dialed, ports, family)
@@ -70,27 +129,51 @@ fn target_of(parts: Parts) -> Target {
     written += pair_up(names, ports, family)
   }
 
+  prove every at, entry in parts.entries {
+    url_hosts[at] == entry.host and port_at(url_ports, at) == entry.port
+  }
+
+  prove every entry in parts.entries {
+    entry.host == ""
+      or (endpoint_of(entry.host, entry.port, family) is some(valid) and written.has(valid))
+  }
+
+  prove every at, host in listed(parts, "host", []) {
+    host == ""
+      or (endpoint_of(host, port_at(ports, at), family) is some(valid) and written.has(valid))
+  }
+
+  overridden = Set.of(written).difference(Set.of(endpoints)).keys()
+  prove every endpoint in written { endpoints.has(endpoint) or overridden.has(endpoint) }
   Target {
-    overridden: Set.of(written).difference(Set.of(endpoints)).keys(),
+    overridden,
     endpoints,
-    has_override: override_options.any(name => options.has(name)),
-    refuses_primary: refuses_primary(options),
+    has_override: parts.options.any(option => override_options.has(option.name)),
+    refuses_primary: refuses_primary(parts),
   }
 }
 
-fn refuses_primary(options: Map<Text, Text>) -> Bool {
-  values = session_options.filter_map(name => copy (try options.get(name)))
-  if values.any(value => drivers.standby_only_values.has(value)) { return true }
-  if values.all(value => drivers.primary_accepting_values.has(value)) { return false }
+fn refuses_primary(parts: Parts) -> Bool {
+  options = parts.options.filter(option => session_options.has(option.name))
+  if options.any(option => drivers.standby_only_values.has(option.value)) { return true }
+  if options.all(option => drivers.primary_accepting_values.has(option.value)) { return false }
   fail Unparsed.unknown_option
 }
 
-fn option_list(options: Map<Text, Text>, name: Str) -> List<Text>? {
-  (try options.get(name)).split(',').map(item => copy item)
+fn option_list(parts: Parts, name: Str) -> List<Text>? {
+  comma_separated((try parts.options.first_where(option => option.name == name)).value)
 }
+
+fn comma_separated(value: Str) -> List<Text> { value.split(',').map(item => copy item) }
 
 // A single port serves every host, and an empty one stands for the default.
 fn pair_up(names: [Text], ports: [Text], family: Family) -> List<Endpoint> {
+  claim if succeeds {
+    result.size == names.size and every at in 0..names.size {
+      result[at] == endpoint_of(names[at], port_at(ports, at), family)
+    }
+  }
+
   if ports.size > 1 and ports.size != names.size { fail Unparsed.uneven_lists }
   var endpoints = List<Endpoint>()
   for at, name in names {
