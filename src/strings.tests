@@ -1,0 +1,124 @@
+// Writes connection strings whose meaning is known, in many spellings, and reads them back through
+// Python. What's expected is worked out from the draft, with none of the program's code.
+import ./targets { Target }
+
+table Machine | written: Str        | bare: Str      | meant: Str {
+  db          | "db"                | "db"           | "db"
+  shouted     | "DB."               | "Db"           | "db"
+  escaped     | "%6Fld"             | "ol%64"        | "old"
+  ipv4        | "10.0.0.1"          | "10.0.0.1"     | "10.0.0.1"
+  mapped      | "[::ffff:10.0.0.1]" | "::ffff:a00:1" | "10.0.0.1"
+  ipv6        | "[FD00:0::1]"       | "fd00%3A%3A1"  | "[fd00::1]"
+}
+
+table Scheme | text: Str            | port: Int {
+  postgres   | "postgres"           | 5432
+  psycopg    | "PostgreSQL+psycopg" | 5432
+  jdbc       | "jdbc:postgresql"    | 5432
+  mysql      | "mysql2"             | 3306
+  mariadb    | "jdbc:mariadb"       | 3306
+}
+
+// Options that change nothing, though some look as if they might.
+table Decoy | text: Str {
+  ssl       | "sslmode=require"
+  timeout   | "socketTimeout=5"
+  empty     | "password="
+  nested    | "password=host=old"
+  escaped   | "password=a%26host%3Dold"
+  question  | "options=?port=1"
+  path      | "sslrootcert=//old:1/ca"
+}
+
+type PortNumber = Int where 1 <= it <= 65_535
+type Places = List<Place> where 1 <= it.size <= 3
+
+// One position in the list of hosts, as the URL and each of the options would fill it.
+data Place {
+  url_host: Machine,
+  url_port: PortNumber?,
+  host: Machine,
+  hostaddr: Machine,
+  port: PortNumber?,
+}
+
+data Draft {
+  scheme: Scheme,
+  has_user: Bool,
+  has_path: Bool,
+  places: Places,
+  has_host: Bool,
+  has_hostaddr: Bool,
+  has_port: Bool,
+  decoys: [Decoy?; 3],
+  is_reversed: Bool,
+}
+
+fn Draft.url(self, extra_options: [Text] = []) -> Text {
+  var options = @decoys.filter_map(decoy => "{(try decoy).text}")
+  if @has_host {
+    options.push("host={@places.map(place => place.host.bare).join(",")}")
+  }
+
+  options += extra_options
+  if @has_hostaddr {
+    options.push("HostAddr={@places.map(place => place.hostaddr.bare).join("%2C")}")
+  }
+
+  if @has_port {
+    options.push("%70ort={@places.map(place => after("", place.port)).join(",")}")
+  }
+
+  if @is_reversed { options.reverse() }
+
+  var url = "{@scheme.text}://"
+  if @has_user { url += "old:1,new:2@" }
+  url += @places.map(place => "{place.url_host.written}{after(":", place.url_port)}").join(",")
+  if @has_path { url += "/shop" }
+  if options.is_empty() { url } else { "{url}?{options.join("&")}" }
+}
+
+fn after(separator: Str, port: PortNumber?) -> Text {
+  if port is some(number) { "{separator}{number}" } else { "" }
+}
+
+fn Draft.address(self, machine: Machine, port: PortNumber?) -> Text {
+  "{machine.meant}:{port else @scheme.port}"
+}
+
+test "a string gives the hosts that it was written from" (draft: Draft) {
+  var dialed = List<Text>(), named = Set<Text>()
+  for place in draft.places {
+    port = if draft.has_port { place.port } else { place.url_port }
+    host = if draft.has_host { place.host } else { place.url_host }
+    dialed.push(draft.address(if draft.has_hostaddr { place.hostaddr } else { host }, port))
+    named.extend([draft.address(place.url_host, place.url_port), draft.address(host, port)])
+  }
+
+  target = targets.parse(draft.url())
+  expect target.endpoints.map(endpoint => "{endpoint}") == dialed
+  expect Set.of(target.overridden.map(endpoint => "{endpoint}")) == named.difference(Set.of(dialed))
+  expect target.has_override == (draft.has_host or draft.has_hostaddr or draft.has_port)
+  expect not target.refuses_primary
+  expect targets.parse(draft.url(["targetServerType=slave"]))
+    == Target { ..target, refuses_primary: true }
+}
+
+// Each of these makes some driver dial a server that the URL's hosts don't show.
+const detours = """
+  service servicefile socket socketPath unix_socket unix_sock localSocket unixSocketPath pipe
+  namedPipePath protocol socketFactory socketFactoryArg cloudSqlInstance alloydbInstanceName
+  junixsocket.file socksProxyHost socksProxyPort PGHOST PGPORT dsn dnsSrv read_default_file
+  read_default_group option_files default_file propertiesTransform useConfigs wrapperPlugins
+  """
+
+test "no string is parsed if an option can send it elsewhere" (draft: Draft) {
+  for name in detours.words() {
+    expect targets.parse(draft.url(["{name}=x"])) fails :set_elsewhere | :unknown_option
+  }
+}
+
+test "nor is one with an option that no driver has yet" (draft: Draft, name: Text, value: Text) {
+  option = "x-{name.percent_encode()}={value.percent_encode()}"
+  expect targets.parse(draft.url([option])) fails :unknown_option
+}
