@@ -15,11 +15,21 @@ pub type Label = Text
     not it.chars.any(c => c.is_unsafe_to_print()), "can't have control characters",
     not looks_secret(it), "looks as if it holds a password"
 
+const secret_words: List<Str> = ["pass", "pw", "secret", "token"]
+
+// This is only a guess. It knows user:password@host, and a value given to a name like DB_PASS.
 fn looks_secret(label: Str) -> Bool {
-  (_, after_colon) = label.cut(':')
-  squeezed = label.lower_ascii().replace(" ", "")
-  (after_colon else "").has('@') or squeezed.contains("password=") or squeezed.contains("pwd=")
+  lowered = label.lower_ascii()
+  text_after(label, ":").has('@')
+    or secret_words.any(word => gives_value(text_after(lowered, word)))
 }
+
+// A line number isn't a value, so passport.js:4 is let through.
+fn gives_value(text: Str) -> Bool {
+  text.has('=') or text_after(text, ":").bytes.any(c => c is not '0'..='9' | ':' | '-')
+}
+
+fn text_after(text: Str, marker: Str) -> Str { text.cut_text(marker).1 else "" }
 
 pub type Role = writer | reader
 

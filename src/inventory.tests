@@ -68,3 +68,37 @@ test "a password that breaks the JSON isn't repeated" {
   )
   expect message != "accepted" and not message.contains("hunter2")
 }
+
+test "a label that gives a password a value is refused" {
+  label = json.quote(
+    each(
+      "database.yml:4: password: sekr",
+      "env:2:DB_PASS=sekr",
+      "database.yml:4: password: 1234",
+      `config.json:1:{"Passwd":"sekr"}`,
+      "MYSQL_PWD = sekr",
+      "DB_SECRET_PROD=sekr",
+      ":token => 'sekr'",
+      ".pgpass:1:db:5432:shop:app:sekr",
+      "env:1:app:sekr@db",
+    )
+  )
+
+  reason = "looks as if it holds a password"
+  expect complaint(`"a.env:1"`, label) == "services[1].connections[0].location: {reason}"
+  expect complaint(`"web"`, label) == "services[0].name: {reason}"
+  expect complaint(`["api"]`, "[{label}]") == "services[0].depends_on[0]: {reason}"
+}
+
+test "a label that only says where a password is kept is accepted" {
+  label = each(
+    "passport/.env:3",
+    "config/secrets.yml:4:7",
+    ".pgpass:1-2",
+    "vault:secret/db/password",
+    "deploy@web1:/etc/app.env",
+    "pods with app=api",
+  )
+
+  expect complaint("a.env:1", label) == "accepted"
+}
