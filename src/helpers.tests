@@ -57,3 +57,28 @@ pub fn service(name: Str, connections: [Connection]) -> Service {
     connections,
   }
 }
+
+// Pieces that could pass for a host, a port or an option if a password were split at them.
+pub table Piece | text: Str {
+  word          | "hunter"
+  digits        | "5432"
+  host          | "new_db"
+  option        | "host=old_db"
+  equals        | "="
+  at            | "@"
+  slash         | "/"
+  colon         | ":"
+  comma         | ","
+  question      | "?"
+  ampersand     | "&"
+  hash          | "#"
+  percent       | "%z"
+  escape        | "%40"
+  open          | "["
+  close         | "]"
+  quote         | "\""
+  newline       | "\n"
+  wide_at       | "＠"
+}
+
+pub fn password_of(pieces: [Piece]) -> Text { pieces.map(piece => piece.text).join("") }

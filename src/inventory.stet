@@ -12,8 +12,8 @@ import ./targets { Target, Unparsed }
 // grep's output for a location.
 pub type Label = Text
   where not it.is_blank(), "can't be blank",
-    not it.chars.any(c => c.is_unsafe_to_print()), "can't have control characters",
-    not looks_secret(it), "looks as if it holds a password"
+    not looks_secret(it), "looks as if it holds a password",
+    not it.chars.any(c => c.is_unsafe_to_print()), "can't have control characters"
 
 const secret_words: List<Str> = ["pass", "pw", "secret", "token"]
 
@@ -116,7 +116,15 @@ pub fn parse(source: [u8]) -> Inventory {
 // A stray quote can turn part of a password into a member's name, so this uses the logged path,
 // which has only the names that the types above declare.
 fn describe_json_error(e: json.Error) -> Text {
-  if e.logged_path().is_empty() { "{e.reason}" } else { "{e.logged_path()}: {e.reason}" }
+  reason = without_unknown_name("{e.reason}")
+  if e.logged_path().is_empty() { reason } else { "{e.logged_path()}: {reason}" }
+}
+
+// json repeats an unknown name that's close to a real one, as in "line 8: rolex isn't allowed
+// here".
+fn without_unknown_name(reason: Str) -> Text {
+  (start, some(hint)) = reason.cut_text(" isn't allowed here. ") else return reason
+  "{start.cut(':').0}: a name isn't allowed here. {hint}"
 }
 
 fn switch_of(file: InventoryFile) -> Switch {

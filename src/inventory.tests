@@ -50,7 +50,7 @@ test "a mistake in the JSON is located" {
     == `services[0].dns_cache_seconds: must be a number of seconds or "forever"`
   expect complaint(`["old"]`, "[]") == "aliases[0].before: can't be empty"
   expect complaint("depends_on", "depends")
-    == "services[0]: line 8: depends isn't allowed here. Did you mean depends_on?"
+    == "services[0]: line 8: a name isn't allowed here. Did you mean depends_on?"
 }
 
 test "a password in the wrong place isn't repeated" {

@@ -20,7 +20,11 @@ fn complain(exit_code: u8, message: Str) -> u8 {
 }
 
 fn main() -> u8 {
-  options = cli.read<Options>("failover") catch e { return cli.report(e) }
+  options = cli.read<Options>("failover") catch e {
+    // cli would repeat the option, which may have a connection string stuck to it.
+    if e.reason == :unknown_option { return complain(2, "unknown option (see --help)") }
+    return cli.report(e)
+  }
 
   // A connection string may have been passed in place of the file, so no message has its name.
   if options.inventory is some(file) and file.text().contains("://") {
@@ -33,7 +37,7 @@ fn main() -> u8 {
 
   gathered = inventory.parse(source) catch e { return complain(2, e.message) }
   predicted = plan.make(gathered)
-  io.write_stdout(report.render(gathered, predicted)) catch e {
+  io.write_stdout(report.render(predicted)) catch e {
     return complain(3, "the report is incomplete: {e}")
   }
 

@@ -1,6 +1,7 @@
 // These tests run the real main on a simulated machine.
 import json
 import server/scenarios { CommandResult, run_command }
+import ./helpers { Piece, password_of }
 
 const example: Str = embed "../example/inventory.json"
 const example_report: Str = embed "../example/report.txt"
@@ -71,5 +72,76 @@ test "an inventory that can't be used exits with 2" with scenarios {
     expect run_command("postgres://u:hunter2@db/x")
       == refusal("INVENTORY must be a JSON file, and not a URL")
     expect run_on("") == refusal("must be JSON, but is empty")
+  })
+}
+
+// Changes to the example that get it refused. Its passwords are all hunter2, bar one.
+table Mistake       | from: Str                 | to: Str {
+  unknown_field     | `"role"`                  | `"password": "hunter2", "role"`
+  missing_field     | `"role": "writer",`       | ""
+  repeated_field    | `"role"`                  | `"url": "hunter2", "role"`
+  wrong_type        | `"reconnects": true`      | `"reconnects": "hunter2"`
+  wrong_role        | `"writer"`                | `"hunter2"`
+  no_comma          | `"writer",`               | `"writer"`
+  url_as_field      | `"url": "postgres://auth` | `"postgres://auth:hunter2@db": "`
+  url_as_primary    | "pg-a.internal:5432"      | "postgres://u:hunter2@db"
+  url_as_alias      | "10.0.2.10"               | "postgres://db?password=hunter2"
+  url_as_location   | "auth/.env:3"             | "postgres://u:hunter2@db"
+  line_as_location  | "auth/.env:3"             | ".env:3:DB_PASS=hunter2"
+  url_as_dependency | `["auth"]`                | `["postgres://db?password=hunter2"]`
+  repeated_alias    | `"name": "pg-a.internal"` | `"name": "db.internal"`
+  alias_loop        | "10.0.1.10"               | "db.internal"
+  same_server       | "10.0.2.10"               | "10.0.1.10"
+  repeated_service  | `"name": "mailer"`        | `"name": "auth"`
+  unlisted_service  | `["auth"]`                | `["login"]`
+  service_loop      | `["auth"]`                | `["api"]`
+}
+
+fn json_escaped(text: Str) -> Text {
+  quoted = json.quote(text)
+  quoted[1..quoted.size - 1]
+}
+
+// A refusal may give a line and a column, so a mask is as wide as its piece in JSON. Quotes stay,
+// since the column that json gives for a name with a quote in it is that quote's.
+fn mask(piece: Piece) -> Text {
+  if piece == :quote { "\"" } else { "x".repeat(json_escaped(piece.text).char_count()) }
+}
+
+test "a refusal says nothing of a password" (pieces: List<Piece>) with scenarios {
+  password = json_escaped("hunter{password_of(pieces)}")
+  masked = json_escaped("xxxxxx{pieces.map(mask).join("")}")
+  with_tool(
+    () => for mistake in Mistake.all {
+      source = example.replace(mistake.from, mistake.to)
+      result = run_on(source.replace("hunter2", password))
+      expect result.exit_code == 2 and result.stdout.is_empty()
+      expect result == run_on(source.replace("hunter2", masked))
+    }
+  )
+}
+
+test "nor does it if the password broke the JSON, and looks like a field's name" with scenarios {
+  (start, end) = each((`"`, ""), (`\x`, ""), (`", "`, `": "`), (`"}], "`, `": [{"a": "`))
+  word = each("rolex", "urls", "Location1", "named")
+  with_tool(() => {
+    result = run_on(example.replace("hunter2", "{start}{word}{end}"))
+    expect result.exit_code == 2 and result.stdout.is_empty() and not result.stderr.contains(word)
+  })
+}
+
+test "a password on the command line isn't repeated" with scenarios {
+  arguments = each(
+    "inventory.json postgres://u:hunter2@db",
+    "--url=postgres://u:hunter2@db",
+    "--url:postgres://u:hunter2@db",
+    "-phunter2",
+  )
+
+  with_tool(() => {
+    result = run_command(arguments)
+    expect result.exit_code == 2
+      and result.stdout.is_empty()
+      and not result.stderr.contains("hunter")
   })
 }

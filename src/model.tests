@@ -1,6 +1,7 @@
 // Compares whole inventories, from JSON to the plan, with a slow model of the switch. The model
 // tries every lookup at every second, and calls none of the program's code.
 import json
+import ./helpers { Piece, password_of }
 import ./inventory
 import ./plan { Plan }
 import ./report
@@ -81,17 +82,22 @@ fn range_of(size: Int) -> List<Int> { List.filled_by(size, at => at) }
 
 fn quoted(names: [Name]) -> Text { json.encode(names.map(name => "{name}")) }
 
-fn StringDraft.json(self, password: Str) -> Text {
-  var url = "postgres://app:{password}@{@in_url().map(name => "{name}:5432").join(",")}/shop"
+// The password goes before the @, unless `option` names an option for it.
+fn StringDraft.json(self, password: Str, option: Str?) -> Text {
+  user = if option is none { "app:{password}@" } else { "" }
+  var url = "postgres://{user}{@in_url().map(name => "{name}:5432").join(",")}/shop"
+  var options = List<Text>()
+  if option is some(name) { options.push("{name}={password}") }
 
   // One port then serves the option's host, however many the URL has.
-  if @host_option is some(name) { url += "?host={name}&port=5432" }
+  if @host_option is some(name) { options.push("host={name}&port=5432") }
+  if not options.is_empty() { url += "?{options.join("&")}" }
   role = if @is_writer { "writer" } else { "reader" }
   "\{\"location\": \"env\", \"role\": \"{role}\", \"url\": {json.quote(url)}}"
 }
 
 // The services are listed with their dependencies last, so that they have to be sorted.
-fn World.json(self, password: Str) -> Text {
+fn World.json(self, password: Str, option: Str? = none) -> Text {
   aliases = range_of(3).map(at => {
     name = Name.all[at]
     """
@@ -107,7 +113,7 @@ fn World.json(self, password: Str) -> Text {
       \{"name": "s{at}", "depends_on": {json.encode(@needs(at).map(needed => "s{needed}"))},
        "restart_seconds": {draft.restart}, "reconnects": {draft.reconnects},
        "dns_cache_seconds": {cache},
-       "connections": [{draft.used().map(string => string.json(password)).join(",")}]}
+       "connections": [{draft.used().map(string => string.json(password, option)).join(",")}]}
       """
   })
 
@@ -120,9 +126,8 @@ fn World.json(self, password: Str) -> Text {
 
 fn World.plan(self) -> Plan { plan.make(inventory.parse(@json("secret"))) }
 
-fn World.report(self, password: Str) -> Text {
-  gathered = inventory.parse(@json(password))
-  report.render(gathered, plan.make(gathered))
+fn World.report(self, password: Str, option: Str? = none) -> Text {
+  report.render(plan.make(inventory.parse(@json(password, option))))
 }
 
 test "edits are required for just the strings that don't work in the end" (world: World) {
@@ -203,36 +208,33 @@ test "making the host edits leaves none to make" (original: World) {
   expect not world.plan().needs_edits()
 }
 
-// Pieces that could pass for a host, a port or an option if a password were split at them.
-table Piece | text: Str {
-  word      | "hunter"
-  digits    | "5432"
-  host      | "new_db"
-  option    | "host=old_db"
-  at        | "@"
-  slash     | "/"
-  colon     | ":"
-  comma     | ","
-  question  | "?"
-  ampersand | "&"
-  hash      | "#"
-  percent   | "%z"
-  escape    | "%40"
-  open      | "["
-  close     | "]"
-  quote     | "\""
-  newline   | "\n"
-  wide_at   | "＠"
-}
-
 test "the report says nothing of a password, but whether it can be parsed" (
   world: World,
   pieces: List<Piece>,
 ) {
-  printed = world.report(pieces.map(piece => piece.text).join(""))
+  printed = world.report(password_of(pieces))
   must_be_escaped = pieces.any(piece => {
     piece is :at | :slash | :question | :hash | :percent | :open | :close | :newline | :wide_at
   })
 
   expect printed == world.report(if must_be_escaped { "#" } else { "plain" })
+}
+
+test "nor does it say more of a password in an option" (world: World, pieces: List<Piece>) {
+  option = each("password", "sslPassword")
+  printed = world.report(password_of(pieces), option)
+  expect not printed.contains("hunter")
+  if pieces.any(piece => piece is :at | :hash | :percent | :newline) {
+    expect printed == world.report("#")
+  } else {
+    // To a driver, too, the password ends at an & and more options follow.
+    end = pieces.find(:ampersand) else pieces.size
+    expect printed == world.report("plain{password_of(pieces[end..])}", option)
+  }
+}
+
+test "an escaped password makes no difference, wherever it is" (world: World, password: Text) {
+  expected = world.report("plain")
+  expect world.report(password.percent_encode()) == expected
+  expect world.report(password.percent_encode(), "password") == expected
 }

@@ -2,8 +2,10 @@
 //
 // Times are in seconds from the moment when the old primary is stopped.
 import ./inventory { Inventory, Label, Service }
+import ./switch { Databases }
 import ./verdicts {
-  Finding, Verdict, is_for_other_databases, is_safe_to_write, outlasts_old_answers,
+  Finding, Verdict, holds_only_known_addresses, is_for_other_databases, is_safe_to_write,
+  outlasts_old_answers,
 }
 
 pub data Outcome {
@@ -21,8 +23,14 @@ pub data Outcome {
   waits_for: List<Label>,
 }
 
-// Each service comes after those it depends on.
-pub data Plan { outcomes: Map<Label, Outcome> }
+// All that the report may show.
+pub data Plan {
+  databases: Databases,
+  promotion_seconds: u32,
+
+  // Each service comes after those it depends on.
+  outcomes: Map<Label, Outcome>,
+}
 
 spec fn comes_after(outcome: Outcome, needed: Outcome) -> Bool {
   outcome.back_at >= needed.back_at
@@ -68,6 +76,9 @@ pub fn make(inventory: Inventory) -> Plan {
     result.outcomes.get(service.name) is some(outcome)
       and is_fair_verdict(inventory, service, outcome)
       and waits_for_new_answers(inventory, service, outcome)
+      and every finding in outcome.findings {
+        holds_only_known_addresses(inventory.switch, finding)
+      }
   }
 
   claim every service in inventory.services {
@@ -82,12 +93,17 @@ pub fn make(inventory: Inventory) -> Plan {
     outcomes[service.name] = outcome_of(inventory, service, outcomes)
   }
 
-  Plan { outcomes }
+  Plan {
+    databases: inventory.switch.databases,
+    promotion_seconds: inventory.promotion_seconds,
+    outcomes,
+  }
 }
 
 fn outcome_of(inventory: Inventory, service: Service, earlier: Map<Label, Outcome>) -> Outcome {
   claim is_fair_verdict(inventory, service, result)
   claim waits_for_new_answers(inventory, service, result)
+  claim every finding in result.findings { holds_only_known_addresses(inventory.switch, finding) }
   claim every name in service.depends_on {
     earlier.get(name) is some(needed) and comes_after(result, needed)
   }

@@ -1,18 +1,17 @@
 // Writes the plan for a person to read.
 //
-// It works from findings, which hold nothing of a connection string but the hosts that the
-// inventory names too.
+// It's given only the plan, which holds nothing of a connection string but the hosts that lead to
+// a database. The inventory has the other hosts too, which could be pieces of a password.
 import unicode
-import ./inventory { Inventory }
 import ./plan { Outcome, Plan }
 import ./switch { Route, Server }
 import ./verdicts { Fault, Finding, HostProblem, RestartReason }
 
-pub fn render(inventory: Inventory, plan: Plan) -> Text {
-  databases = inventory.switch.databases
+pub fn render(plan: Plan) -> Text {
+  databases = plan.databases
   heading = [
     "Switching from {databases.old_primary} to {databases.new_primary}",
-    "Times count from when the old primary stops. The standby is promoted and the aliases change at {duration(inventory.promotion_seconds)}.",
+    "Times count from when the old primary stops. The standby is promoted and the aliases change at {duration(plan.promotion_seconds)}.",
   ]
 
   sections = [

@@ -28,6 +28,12 @@ pub type Switch {
   claim every machine: Endpoint {
     @new_machines.has(machine) == can_end_at(@aliases, :after, @databases.new_primary, machine)
   }
+  claim every machine: Endpoint {
+    @other_machines.has(machine) == any other in @databases.others {
+      can_end_at(@aliases, :before, other, machine) or can_end_at(@aliases, :after, other, machine)
+    }
+  }
+  claim every machine in @old_machines { not @new_machines.has(machine) }
 
 // Two of the inventory's databases are on this machine and port.
 pub data SameServer { machine: Endpoint }
@@ -111,7 +117,17 @@ pub spec fn Switch.only_reaches_others(self, endpoint: Endpoint) -> Bool {
   }
 }
 
+// Whether dialing `endpoint` can end at one of the inventory's databases, before or after.
+pub spec fn Switch.knows(self, endpoint: Endpoint) -> Bool {
+  any machine: Endpoint {
+    (@old_machines.has(machine) or @new_machines.has(machine) or @other_machines.has(machine))
+      and (can_end_at(@aliases, :before, endpoint, machine)
+        or can_end_at(@aliases, :after, endpoint, machine))
+  }
+}
+
 pub fn Switch.route(self, endpoint: Endpoint) -> Route {
+  claim if @knows(endpoint) { result.endpoint == endpoint } else { result.endpoint is none }
   claim if result.ends_only_at(:other) { @only_reaches_others(endpoint) }
   claim result.stale_seconds == @aliases.stale_seconds(endpoint.host)
   claim result.ends_only_at(:new_primary) == @only_reaches_new_primary(endpoint)

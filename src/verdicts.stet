@@ -74,7 +74,20 @@ pub spec fn outlasts_old_answers(switch: Switch, connection: Connection, seconds
   }
 }
 
+// An address that leads to none of the databases could be a piece of a password.
+pub spec fn holds_only_known_addresses(switch: Switch, finding: Finding) -> Bool {
+  (every route in finding.routes + finding.overridden {
+    if route.endpoint is some(endpoint) { switch.knows(endpoint) }
+  })
+    and every fault in finding.faults {
+      if fault is :wrong_hosts(wrong) {
+        wrong.replacement == switch.databases.new_primary or switch.knows(wrong.replacement)
+      }
+    }
+}
+
 pub fn judge(switch: Switch, service: Service, connection: Connection) -> Finding {
+  claim holds_only_known_addresses(switch, result)
   claim if connection.role == :writer {
     (result.verdict is :ready | :needs_restart) == is_safe_to_write(switch, connection)
   }
@@ -115,6 +128,7 @@ fn judge_target(
   target: Target,
 ) -> Finding {
   require connection.address == :parsed(target)
+  claim holds_only_known_addresses(switch, result)
   claim if connection.role == :writer {
     (result.verdict is :ready | :needs_restart) == is_safe_to_write(switch, connection)
   }
