@@ -1,5 +1,6 @@
 // Short ways to write what several modules' tests need.
 import ./aliases { Alias, Aliases }
+import ./connection_strings { ConnectionString }
 import ./hosts { Endpoint, Host }
 import ./inventory { Connection, Role, Service }
 import ./switch { Databases, Switch }
@@ -39,11 +40,8 @@ pub fn sample_switch() -> Switch {
 
 // The address is what follows the password in a URL, such as db:5432/shop.
 pub fn connection(role: Role, address: Str) -> Connection {
-  Connection {
-    location: ".env:1",
-    role,
-    address: inventory.address_of("postgres://app:hunter2@{address}"),
-  }
+  url = ConnectionString.read("postgres://app:hunter2@{address}") else panic("any text is one")
+  Connection { location: ".env:1", role, address: inventory.address_of(url) }
 }
 
 // A service that reconnects and keeps no answers of its own.

@@ -1,9 +1,10 @@
 // Reads the inventory, a JSON file, and checks that it makes sense.
 //
-// The connection strings are split as they're read, and their text doesn't leave this module.
+// The connection strings are split as they're read, and their text isn't kept.
 import graph
 import json { Json }
 import ./aliases { Alias, AliasLoop, Aliases, Answers }
+import ./connection_strings { ConnectionString }
 import ./hosts { Endpoint, Host }
 import ./switch { Databases, SameServer, Switch }
 import ./targets { Target, Unparsed }
@@ -99,7 +100,7 @@ data ServiceEntry {
   connections: List<ConnectionEntry>,
 }
 
-data ConnectionEntry { location: Label, role: Role, url: Text }
+data ConnectionEntry { location: Label, role: Role, url: ConnectionString }
 
 pub fn parse(source: [u8]) -> Inventory {
   file = json.decode_strict<InventoryFile>(source) catch e {
@@ -173,8 +174,8 @@ fn service_of(entry: ServiceEntry) -> Service {
   }
 }
 
-pub fn address_of(url: Str) -> Address {
-  :parsed(targets.parse(url) catch problem { return :unparsed(problem) })
+pub fn address_of(url: ConnectionString) -> Address {
+  :parsed(url.target() catch problem { return :unparsed(problem) })
 }
 
 fn in_dependency_order(take services: List<Service>) -> List<Service> {

@@ -48,6 +48,8 @@ test "a mistake in the JSON is located" {
   expect complaint(`"reconnects": true,`, "") == "services[0].reconnects: is needed"
   expect complaint(`"forever"`, "-1")
     == `services[0].dns_cache_seconds: must be a number of seconds or "forever"`
+  expect complaint(`"postgres://u:hunter2@db/x"`, "5")
+    == "services[1].connections[0].url: must be a string"
   expect complaint(`["old"]`, "[]") == "aliases[0].before: can't be empty"
   expect complaint("depends_on", "depends")
     == "services[0]: line 8: a name isn't allowed here. Did you mean depends_on?"
