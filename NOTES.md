@@ -23,6 +23,7 @@
 - A connection that only accepts a standby (`target_session_attrs=standby` or `read-only`, `targetServerType=secondary` or `slave`) stays behind.
 - A connection that was on the standby all along needs no restart. A reader there isn't interrupted.
 - TTLs along a chain of aliases overlap, so the longest one that changes counts. A service's own cache is added to that.
+- A connection to another database is "unaffected" even if its aliases change, but their old answers count toward its service's times. A service that keeps answers forever isn't restarted or interrupted for that, and stays on the database that it had.
 - A service with an unparsed string is timed by the slowest alias that changes, since it may turn out to use any.
 - The suggested host is the string's first that leads only to the new primary, or else the new primary itself.
 - Hosts are compared without regard to case, a final dot or how an IP address is spelled. Search domains aren't applied, and a missing port is the scheme's default, whatever the service's environment says.

@@ -27,6 +27,10 @@ pub fn sample_switch() -> Switch {
     ("quick", "old", "new", 0),
     ("legacy", "old", "old", 300),
     ("both", "old", "old new", 20),
+
+    // Before and after, stats leads to metrics. But spare's old answer sends it to the old primary.
+    ("stats", "metrics", "spare", 5),
+    ("spare", "old", "metrics", 40),
   ])
 
   databases = Databases {

@@ -12,7 +12,10 @@ type Seconds = Int where 0 <= it <= 6
 type Pick = Int where 0 <= it <= 11
 
 data AliasDraft { before: Pick, after: Pick, also_after: Pick?, ttl: Seconds }
-data StringDraft { is_writer: Bool, first: Name, second: Name?, host_option: Name? }
+data StringDraft { is_writer: Bool, first: Name, second: Name?, host_option: Name?, quirk: Pick }
+
+fn StringDraft.wants_standby(self) -> Bool { @quirk == 5 }
+fn StringDraft.uses_socket(self) -> Bool { @quirk == 6 }
 
 data ServiceDraft {
   strings: [StringDraft?; 2],
@@ -61,10 +64,12 @@ fn StringDraft.dialed(self) -> List<Name> {
 fn StringDraft.named(self) -> List<Name> { @in_url() + @dialed() }
 
 fn World.is_elsewhere(self, string: StringDraft) -> Bool {
-  [-1, long_after].all(elapsed => @ends(string.named(), elapsed) == Set.of([Name.metrics]))
+  not string.uses_socket()
+    and [-1, long_after].all(elapsed => @ends(string.named(), elapsed) == Set.of([Name.metrics]))
 }
 
 fn World.works(self, string: StringDraft, elapsed: Int) -> Bool {
+  if string.wants_standby() or string.uses_socket() { return false }
   if string.is_writer {
     return @ends(string.named(), elapsed) == Set.of([Name.new_db])
   }
@@ -91,6 +96,8 @@ fn StringDraft.json(self, password: Str, option: Str?) -> Text {
 
   // One port then serves the option's host, however many the URL has.
   if @host_option is some(name) { options.push("host={name}&port=5432") }
+  if @wants_standby() { options.push("target_session_attrs=standby") }
+  if @uses_socket() { options.push("localSocket=/run/db") }
   if not options.is_empty() { url += "?{options.join("&")}" }
   role = if @is_writer { "writer" } else { "reader" }
   "\{\"location\": \"env\", \"role\": \"{role}\", \"url\": {json.quote(url)}}"
@@ -146,26 +153,56 @@ test "edits are required for just the strings that don't work in the end" (world
   }
 }
 
+// The world once the required edits are made. A socket may be replaced by any name.
+fn World.edited(self, socket_replacement: Name) -> World {
+  var world = copy self
+  predicted = @plan()
+  for at in 0..4 {
+    var findings = predicted.outcomes["s{at}"].findings.reversed()
+    for edit slot in world.services[at].strings {
+      edit string = slot else continue
+      for fault in (findings.pop() else panic("each string has one")).faults {
+        string = match fault {
+          :refuses_primary => StringDraft { ..string, quirk: 0 }
+          :unparsed(_) => StringDraft { ..string.with_only(socket_replacement), quirk: 0 }
+          :wrong_hosts(wrong) => string.with_only(
+            Name.from_name(wrong.replacement.host.name) else panic("it's one of the names")
+          )
+        }
+      }
+    }
+  }
+
+  world
+}
+
+fn StringDraft.with_only(self, first: Name) -> StringDraft {
+  StringDraft { ..self, first, second: none, host_option: none }
+}
+
 test "no service is given an old answer once it has restarted or is said to be back" (
   world: World,
+  socket_replacement: Name,
 ) {
   predicted = world.plan()
-  for at, draft in world.services {
+  for at, draft in world.edited(socket_replacement).services {
     outcome = predicted.outcomes["s{at}"]
     for string in draft.used() {
-      if not world.works(string, long_after) { continue }
-      names = string.named()
-      in_the_end = world.ends(names, long_after)
-      if range_of(8).all(second => world.ends(names, second - 1) == in_the_end) { continue }
+      for name in string.named() {
+        in_the_end = world.lookup(name, long_after)
+        if range_of(8).all(second => world.lookup(name, second - 1) == in_the_end) { continue }
 
-      // This is the earliest lookup whose answer the service may still hold.
-      looked_up_at = outcome.restart_at else {
-        expect draft.reconnects
-        outcome.back_at - (draft.cache else panic("it would keep the old answer"))
-      }
+        // This is the earliest lookup whose answer the service may still hold.
+        looked_up_at = outcome.restart_at else {
+          // It never looks another database up again, and stays where it was.
+          if world.is_elsewhere(string) and draft.cache is none { continue }
+          expect draft.reconnects or world.is_elsewhere(string)
+          outcome.back_at - (draft.cache else panic("it would keep the old answer"))
+        }
 
-      for later in 0..8 {
-        expect world.ends(names, looked_up_at + later - world.promotion) == in_the_end
+        for later in 0..8 {
+          expect world.lookup(name, looked_up_at + later - world.promotion) == in_the_end
+        }
       }
     }
   }
@@ -191,21 +228,8 @@ test "a service restarts after all that it depends on, directly or not" (world: 
   }
 }
 
-test "making the host edits leaves none to make" (original: World) {
-  var world = copy original
-  predicted = world.plan()
-  for at in 0..4 {
-    var findings = predicted.outcomes["s{at}"].findings.reversed()
-    for edit slot in world.services[at].strings {
-      string = slot else continue
-      if (findings.pop() else panic("each string has one")).faults is [:wrong_hosts(wrong)] {
-        first = Name.from_name(wrong.replacement.host.name) else panic("it's one of the names")
-        slot = StringDraft { ..string, first, second: none, host_option: none }
-      }
-    }
-  }
-
-  expect not world.plan().needs_edits()
+test "making the edits leaves none to make" (world: World) {
+  expect not world.edited(:new_db).plan().needs_edits()
 }
 
 test "the report says nothing of a password, but whether it can be parsed" (

@@ -136,8 +136,9 @@ fn outcome_of(inventory: Inventory, service: Service, earlier: Map<Label, Outcom
 
   var reconnected_at = 0
   if findings.any(finding => finding.is_interrupted) { reconnected_at = settled_at }
-  if stale_seconds is not none {
-    :seconds(cached) = service.dns_cache else panic("keeping an old answer forever takes a restart")
+
+  // A service that keeps an old answer forever only gets here if that leads to another database.
+  if stale_seconds is not none and service.dns_cache is :seconds(cached) {
     reconnected_at = settled_at + cached
   }
 

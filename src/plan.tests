@@ -34,6 +34,20 @@ test "a restart waits until the old answers have expired" {
     == (90, 100)
 }
 
+test "an edited service waits for the aliases that it will use" {
+  expect timing(writer("a", "db,old")) == (90, 100)
+  expect timing(writer("a", "quick,db,old")) == (30, 40)
+  expect timing(writer("a", "db?target_session_attrs=standby")) == (90, 100)
+  expect timing(writer("a", "quick?socket=s")) == (90, 100)
+}
+
+test "the old answers on the way to another database count too" {
+  expect timing(service("a", [connection(:writer, "legacy"), connection(:writer, "stats")]))
+    == (70, 80)
+  expect timing(Service { ..writer("a", "stats"), dns_cache: :seconds(15) }) == (none, 85)
+  expect timing(Service { ..writer("a", "stats"), dns_cache: :forever }) == (none, 0)
+}
+
 test "a service takes the worst of its connections' verdicts" {
   both = service("a", [
     connection(:writer, "db"),

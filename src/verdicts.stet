@@ -147,13 +147,13 @@ fn judge_target(
     routes,
     overridden,
     verdict: :ready,
+    stale_seconds: all_routes.filter_map(route => route.stale_seconds).max(),
   }
 
   if all_routes.all(route => route.stays_at(:other)) {
     return Finding { ..finding, verdict: :unaffected, is_interrupted: false }
   }
 
-  finding.stale_seconds = all_routes.filter_map(route => route.stale_seconds).max()
   if host_problem(connection.role, routes, overridden) is some(problem) {
     replacement = replacement_for(switch, all_routes)
     finding.verdict = problem.verdict
