@@ -27,6 +27,11 @@ pub type Aliases {
   // The longest TTL of any alias that changes.
   pub readonly longest_stale_seconds: u32?,
 }
+  claim every _, alias in @by_name {
+    if alias.is_changed() {
+      @longest_stale_seconds is some(seconds) and seconds >= alias.ttl_seconds
+    }
+  }
 
 // Each host points to the next, and the last points to the first.
 pub data AliasLoop { phase: Phase, hosts: List<Host> }
@@ -110,6 +115,50 @@ pub fn Aliases.machines(self, phase: Phase, start: Host) -> List<Host> {
   }
 
   @follow(phase, start).keys().filter(host => not @by_name.has(host))
+}
+
+// Whether `elapsed` covers the TTL of each changing alias that a lookup of `start` leads through.
+// None covers no TTL, not even 0.
+pub spec fn Aliases.has_settled(self, start: Host, elapsed: Int?) -> Bool {
+  every name, alias in @by_name {
+    if @leads_to(:after, start, name) and alias.is_changed() {
+      elapsed is some(seconds) and seconds >= alias.ttl_seconds
+    }
+  }
+}
+
+// As `leads_in`, but `elapsed` seconds after the change, when each alias whose TTL hasn't run out
+// may give its old answers as well as its new ones.
+spec fn Aliases.leads_meanwhile(self, elapsed: Int, start: Host, end: Host, steps: Int) -> Bool {
+  if steps <= 0 { return end == start }
+  any previous: Host {
+    @leads_meanwhile(elapsed, start, previous, steps - 1)
+      and @by_name.get(previous) is some(alias)
+      and (alias.after.has(end) or (elapsed < alias.ttl_seconds and alias.before.has(end)))
+  }
+}
+
+// Once a lookup has settled, no mix of old and new answers takes it off the new route.
+pub proof fn Aliases.settled_lookup_cannot_stray(self, elapsed: Int, start: Host, steps: Int) {
+  require @has_settled(start, elapsed)
+  claim every end: Host {
+    if @leads_meanwhile(elapsed, start, end, steps) { @leads_to(:after, start, end) }
+  }
+
+  if steps <= 0 {
+    @lead_found(:after, start, start, Steps { count: 0 })
+  } else {
+    @settled_lookup_cannot_stray(elapsed, start, steps - 1)
+    prove every name: Host {
+      every answer: Host {
+        if @leads_to(:after, start, name) and @answers(:after, name).has(answer) {
+          @leads_to(:after, start, answer)
+        }
+      }
+    } by {
+      @lead_extends(:after, start, name, answer)
+    }
+  }
 }
 
 // Returns how long after the aliases change a lookup of `start` may still be given an old answer,

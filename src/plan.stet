@@ -5,7 +5,7 @@ import ./inventory { Inventory, Label, Service }
 import ./switch { Databases }
 import ./verdicts {
   Finding, Verdict, holds_only_known_addresses, is_for_other_databases, is_safe_to_write,
-  outlasts_old_answers,
+  may_be_cut_off, outlasts_old_answers,
 }
 
 pub data Outcome {
@@ -41,13 +41,14 @@ spec fn comes_after(outcome: Outcome, needed: Outcome) -> Bool {
 // string that couldn't be parsed.
 spec fn is_fair_verdict(inventory: Inventory, service: Service, outcome: Outcome) -> Bool {
   if outcome.verdict is :unaffected | :ready | :needs_restart {
-    every connection in service.connections {
-      connection.address is :parsed(_)
-        and if connection.role == :writer {
-          is_safe_to_write(inventory.switch, connection)
-            or is_for_other_databases(inventory.switch, connection)
-        }
-    }
+    (every finding in outcome.findings { finding.faults.is_empty() })
+      and every connection in service.connections {
+        connection.address is :parsed(_)
+          and if connection.role == :writer {
+            is_safe_to_write(inventory.switch, connection)
+              or is_for_other_databases(inventory.switch, connection)
+          }
+      }
   }
 }
 
@@ -58,17 +59,40 @@ spec fn first_trusted_lookup(inventory: Inventory, service: Service, outcome: Ou
   outcome.back_at - cached - inventory.promotion_seconds
 }
 
+// The exception is a service that isn't restarted, and holds on to another database's answer
+// forever.
 spec fn waits_for_new_answers(inventory: Inventory, service: Service, outcome: Outcome) -> Bool {
-  if outcome.verdict is :ready | :needs_restart {
-    every connection in service.connections {
-      is_for_other_databases(inventory.switch, connection)
-        or outlasts_old_answers(
-          inventory.switch,
-          connection,
-          first_trusted_lookup(inventory, service, outcome),
-        )
+  elapsed = first_trusted_lookup(inventory, service, outcome)
+  outcome.findings.size == service.connections.size
+    and every at, connection in service.connections {
+      outlasts_old_answers(inventory.switch, connection, outcome.findings[at], elapsed)
+        or (elapsed is none and is_for_other_databases(inventory.switch, connection))
     }
+}
+
+spec fn waits_for_promotion(inventory: Inventory, service: Service, outcome: Outcome) -> Bool {
+  if outcome.restart_at is some(start) {
+    return start >= inventory.promotion_seconds
+      and outcome.back_at == start + service.restart_seconds
   }
+
+  outcome.back_at >= inventory.promotion_seconds or every connection in service.connections {
+    not may_be_cut_off(inventory.switch, connection)
+      and (connection.role == :reader or is_for_other_databases(inventory.switch, connection))
+  }
+}
+
+// An edit only goes live at a restart, and a service that doesn't reconnect stays down without one.
+spec fn restarts_if_it_must(inventory: Inventory, service: Service, outcome: Outcome) -> Bool {
+  if outcome.restart_at is not none {
+    return outcome.verdict is :needs_restart | :unknown | :stays_behind
+  }
+
+  outcome.verdict is :unaffected | :ready
+    and (every finding in outcome.findings { finding.faults.is_empty() })
+    and every connection in service.connections {
+      service.reconnects or not may_be_cut_off(inventory.switch, connection)
+    }
 }
 
 pub fn make(inventory: Inventory) -> Plan {
@@ -76,6 +100,8 @@ pub fn make(inventory: Inventory) -> Plan {
     result.outcomes.get(service.name) is some(outcome)
       and is_fair_verdict(inventory, service, outcome)
       and waits_for_new_answers(inventory, service, outcome)
+      and waits_for_promotion(inventory, service, outcome)
+      and restarts_if_it_must(inventory, service, outcome)
       and every finding in outcome.findings {
         holds_only_known_addresses(inventory.switch, finding)
       }
@@ -103,6 +129,8 @@ pub fn make(inventory: Inventory) -> Plan {
 fn outcome_of(inventory: Inventory, service: Service, earlier: Map<Label, Outcome>) -> Outcome {
   claim is_fair_verdict(inventory, service, result)
   claim waits_for_new_answers(inventory, service, result)
+  claim waits_for_promotion(inventory, service, result)
+  claim restarts_if_it_must(inventory, service, result)
   claim every finding in result.findings { holds_only_known_addresses(inventory.switch, finding) }
   claim every name in service.depends_on {
     earlier.get(name) is some(needed) and comes_after(result, needed)

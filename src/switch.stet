@@ -117,6 +117,12 @@ pub spec fn Switch.only_reaches_others(self, endpoint: Endpoint) -> Bool {
   }
 }
 
+pub spec fn Switch.led_to_old_primary(self, endpoint: Endpoint) -> Bool {
+  any machine: Endpoint {
+    @old_machines.has(machine) and can_end_at(@aliases, :before, endpoint, machine)
+  }
+}
+
 // Whether dialing `endpoint` can end at one of the inventory's databases, before or after.
 pub spec fn Switch.knows(self, endpoint: Endpoint) -> Bool {
   any machine: Endpoint {
@@ -128,6 +134,7 @@ pub spec fn Switch.knows(self, endpoint: Endpoint) -> Bool {
 
 pub fn Switch.route(self, endpoint: Endpoint) -> Route {
   claim if @knows(endpoint) { result.endpoint == endpoint } else { result.endpoint is none }
+  claim result.before.has(:old_primary) == @led_to_old_primary(endpoint)
   claim if result.ends_only_at(:other) { @only_reaches_others(endpoint) }
   claim result.stale_seconds == @aliases.stale_seconds(endpoint.host)
   claim result.ends_only_at(:new_primary) == @only_reaches_new_primary(endpoint)

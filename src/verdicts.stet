@@ -1,7 +1,7 @@
 // Predicts what one connection does when the databases are switched, and what to edit.
-import ./hosts { Endpoint }
+import ./hosts { Endpoint, Host }
 import ./inventory { Connection, Role, Service }
-import ./switch { Route, Server, Switch }
+import ./switch { Route, Server, Switch, can_end_at }
 import ./targets { Target, Unparsed }
 
 // From the best to the worst. An edit takes effect at a restart, so the last two take one too.
@@ -63,15 +63,33 @@ pub spec fn is_for_other_databases(switch: Switch, connection: Connection) -> Bo
     and (every endpoint in target.overridden { switch.only_reaches_others(endpoint) })
 }
 
-// Whether `seconds` covers the TTL of each changing alias that the connection's hosts lead through.
-pub spec fn outlasts_old_answers(switch: Switch, connection: Connection, seconds: Int?) -> Bool {
-  connection.address is :parsed(target) and every endpoint in target.endpoints {
-    every name, alias in switch.aliases.by_name {
-      if switch.aliases.leads_to(:after, endpoint.host, name) and alias.is_changed() {
-        seconds is some(waited) and waited >= alias.ttl_seconds
-      }
+// Whether the connection may look `host` up once the finding's edits are made.
+spec fn will_look_up(connection: Connection, finding: Finding, host: Host) -> Bool {
+  :parsed(target) = connection.address else return true
+  if finding.faults.any(fault => fault is :wrong_hosts(_)) {
+    any fault in finding.faults {
+      fault is :wrong_hosts(wrong) and wrong.replacement.host == host
     }
+  } else {
+    any endpoint in target.endpoints + target.overridden { endpoint.host == host }
   }
+}
+
+pub spec fn outlasts_old_answers(
+  switch: Switch,
+  connection: Connection,
+  finding: Finding,
+  seconds: Int?,
+) -> Bool {
+  every host: Host {
+    if will_look_up(connection, finding, host) { switch.aliases.has_settled(host, seconds) }
+  }
+}
+
+// Whether stopping the old primary may close the connection.
+pub spec fn may_be_cut_off(switch: Switch, connection: Connection) -> Bool {
+  :parsed(target) = connection.address else return true
+  any endpoint in target.endpoints + target.overridden { switch.led_to_old_primary(endpoint) }
 }
 
 // An address that leads to none of the databases could be a piece of a password.
@@ -86,15 +104,34 @@ pub spec fn holds_only_known_addresses(switch: Switch, finding: Finding) -> Bool
     }
 }
 
+spec fn suggests_only_the_new_primary(switch: Switch, finding: Finding) -> Bool {
+  every fault in finding.faults {
+    every machine: Endpoint {
+      if fault is :wrong_hosts(wrong)
+          and can_end_at(switch.aliases, :after, wrong.replacement, machine) {
+        switch.new_machines.has(machine) and not switch.old_machines.has(machine)
+      }
+    }
+  }
+}
+
 pub fn judge(switch: Switch, service: Service, connection: Connection) -> Finding {
   claim holds_only_known_addresses(switch, result)
+  claim suggests_only_the_new_primary(switch, result)
   claim if connection.role == :writer {
     (result.verdict is :ready | :needs_restart) == is_safe_to_write(switch, connection)
   }
 
   claim if result.verdict == :unaffected { is_for_other_databases(switch, connection) }
-  claim if result.verdict is :ready | :needs_restart {
-    outlasts_old_answers(switch, connection, result.stale_seconds)
+  claim outlasts_old_answers(switch, connection, result, result.stale_seconds)
+  claim result.faults.is_empty() == (result.verdict is :unaffected | :ready | :needs_restart)
+  claim if result.verdict == :ready and service.dns_cache == :forever {
+    result.stale_seconds is none
+  }
+
+  claim if connection.role == :writer and result.verdict != :unaffected { result.is_interrupted }
+  claim if may_be_cut_off(switch, connection) {
+    result.is_interrupted and (service.reconnects or result.verdict.takes_restart)
   }
 
   claim if connection.address is :unparsed(problem) {
@@ -129,18 +166,34 @@ fn judge_target(
 ) -> Finding {
   require connection.address == :parsed(target)
   claim holds_only_known_addresses(switch, result)
+  claim suggests_only_the_new_primary(switch, result)
   claim if connection.role == :writer {
     (result.verdict is :ready | :needs_restart) == is_safe_to_write(switch, connection)
   }
 
   claim if result.verdict == :unaffected { is_for_other_databases(switch, connection) }
-  claim if result.verdict is :ready | :needs_restart {
-    outlasts_old_answers(switch, connection, result.stale_seconds)
+  claim outlasts_old_answers(switch, connection, result, result.stale_seconds)
+  claim result.faults.is_empty() == (result.verdict is :unaffected | :ready | :needs_restart)
+  claim if result.verdict == :ready and service.dns_cache == :forever {
+    result.stale_seconds is none
+  }
+
+  claim if connection.role == :writer and result.verdict != :unaffected { result.is_interrupted }
+  claim if may_be_cut_off(switch, connection) {
+    result.is_interrupted and (service.reconnects or result.verdict.takes_restart)
   }
 
   routes = target.endpoints.map(endpoint => switch.route(endpoint))
   overridden = target.overridden.map(endpoint => switch.route(endpoint))
   all_routes = routes + overridden
+
+  // This ties the rule on writers to the routes, which are all that the code below looks at.
+  prove is_safe_to_write(switch, connection)
+    == (not routes.is_empty()
+      and not target.refuses_primary
+      and all_end_at_new(routes)
+      and all_end_at_new(overridden))
+
   var finding = Finding {
     location: connection.location,
     role: connection.role,
