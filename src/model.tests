@@ -214,7 +214,7 @@ fn World.depends(self, service: Int, other: Int) -> Bool {
 
 test "a service restarts after all that it depends on, directly or not" (world: World) {
   predicted = world.plan()
-  order = predicted.restarts().map(restart => copy restart.service)
+  order = predicted.restarts.map(restart => copy restart.service)
   for at in 0..4 {
     outcome = predicted.outcomes["s{at}"]
     expect order.has("s{at}") == (outcome.verdict is :needs_restart | :unknown | :stays_behind)
@@ -226,6 +226,17 @@ test "a service restarts after all that it depends on, directly or not" (world: 
       if order.find("s{at}") is some(position) { expect not order[position..].has("s{other}") }
     }
   }
+}
+
+// No time in a World reaches a minute, so each is printed in seconds.
+test "the printed list is numbered, and in order of time" (world: World) {
+  restarts = world.plan().restarts
+  expect restarts.map(restart => restart.at).is_sorted()
+  var lines = if restarts.is_empty() { "  none\n" } else { "" }
+  for at, restart in restarts { lines += "  {at + 1}. {restart.service} at {restart.at}s\n" }
+  (_, some(rest)) =
+    world.report("plain").cut_text("\nRestart order\n") else panic("it has that section")
+  expect rest.cut_text("\n\n").0.lines().map(line => "{line.cut(',').0}\n").join("") == lines
 }
 
 test "making the edits leaves none to make" (world: World) {

@@ -8,7 +8,12 @@ import ./verdicts {
   may_be_cut_off, outlasts_old_answers,
 }
 
+part proofs/plan
+
 pub data Outcome {
+  // How many services were planned before it. It orders the restarts that fall in the same second.
+  rank: Int,
+
   // The worst of its connections' verdicts.
   verdict: Verdict,
   findings: List<Finding>,
@@ -30,10 +35,53 @@ pub data Plan {
 
   // Each service comes after those it depends on.
   outcomes: Map<Label, Outcome>,
+
+  // In the order in which they're to be done.
+  restarts: List<Restart>,
+}
+
+pub data Restart { service: Label, at: Int, rank: Int }
+
+spec data Steps { count: Int }
+
+spec fn depends_directly(services: [Service], name: Label, needed: Label) -> Bool {
+  any service in services { service.name == name and service.depends_on.has(needed) }
+}
+
+spec fn depends_within(services: [Service], name: Label, needed: Label, steps: Int) -> Bool {
+  if steps <= 0 { return false }
+  any next: Label {
+    depends_directly(services, name, next)
+      and (next == needed or depends_within(services, next, needed, steps - 1))
+  }
+}
+
+// Whether `name` depends on `needed`, directly or through other services.
+spec fn depends_on(services: [Service], name: Label, needed: Label) -> Bool {
+  any steps: Steps { depends_within(services, name, needed, steps.count) }
+}
+
+spec fn is_planned_after(outcomes: Map<Label, Outcome>, name: Label, needed: Label) -> Bool {
+  outcomes.get(name) is some(later)
+    and outcomes.get(needed) is some(earlier)
+    and comes_after(later, earlier)
+}
+
+spec fn lists_each_restart_once(outcomes: Map<Label, Outcome>, restarts: [Restart]) -> Bool {
+  restarts.all_distinct(restart => restart.service)
+    and (every restart in restarts {
+      outcomes.get(restart.service) is some(outcome) and outcome.restart_at == restart.at
+    })
+    and every name, outcome in outcomes {
+      if outcome.restart_at is not none {
+        any restart in restarts { restart.service == name }
+      }
+    }
 }
 
 spec fn comes_after(outcome: Outcome, needed: Outcome) -> Bool {
-  outcome.back_at >= needed.back_at
+  outcome.rank > needed.rank
+    and outcome.back_at >= needed.back_at
     and if outcome.restart_at is some(start) { outcome.back_at >= start >= needed.back_at }
 }
 
@@ -113,20 +161,37 @@ pub fn make(inventory: Inventory) -> Plan {
     }
   }
 
+  claim every name, _ in result.outcomes {
+    any service in inventory.services { service.name == name }
+  }
+
+  claim lists_each_restart_once(result.outcomes, result.restarts)
+  claim every at, restart in result.restarts {
+    every other_at, other in result.restarts {
+      if depends_on(inventory.services, restart.service, other.service) { other_at < at }
+    }
+  }
+
   var outcomes = Map<Label, Outcome>()
   for service in inventory.services {
+    invariant are_consistent(outcomes)
+
     if outcomes.has(service.name) { panic("the inventory has no two services of one name") }
     outcomes[service.name] = outcome_of(inventory, service, outcomes)
   }
 
+  proof follows_all_dependencies(inventory.services, outcomes)
   Plan {
     databases: inventory.switch.databases,
     promotion_seconds: inventory.promotion_seconds,
+    restarts: restart_order(outcomes),
     outcomes,
   }
 }
 
 fn outcome_of(inventory: Inventory, service: Service, earlier: Map<Label, Outcome>) -> Outcome {
+  proved require are_consistent(earlier)
+  claim result.rank == earlier.size
   claim is_fair_verdict(inventory, service, result)
   claim waits_for_new_answers(inventory, service, result)
   claim waits_for_promotion(inventory, service, result)
@@ -154,6 +219,7 @@ fn outcome_of(inventory: Inventory, service: Service, earlier: Map<Label, Outcom
   if verdict.takes_restart {
     start = max(settled_at, dependencies_back_at)
     return Outcome {
+      rank: earlier.size,
       verdict,
       findings,
       restart_at: start,
@@ -171,6 +237,7 @@ fn outcome_of(inventory: Inventory, service: Service, earlier: Map<Label, Outcom
   }
 
   Outcome {
+    rank: earlier.size,
     verdict,
     findings,
     restart_at: none,
@@ -186,17 +253,30 @@ fn worst_verdict(findings: [Finding]) -> Verdict {
   findings.max_by(finding => Int(finding.verdict))?.verdict else :unaffected
 }
 
-pub data Restart { service: Label, at: Int }
+fn restart_order(outcomes: Map<Label, Outcome>) -> List<Restart> {
+  proved require are_consistent(outcomes)
+  claim lists_each_restart_once(outcomes, result)
+  claim every at, restart in result {
+    every other_at, other in result {
+      if is_planned_after(outcomes, restart.service, other.service) { other_at < at }
+    }
+  }
 
-// The sort is stable, so in a tie a service still comes after those it depends on.
-pub fn Plan.restarts(self) -> List<Restart> {
-  @outcomes
-    .filter_map((service, outcome) => Restart { service, at: try outcome.restart_at })
-    .sorted_by(restart => restart.at)
+  outcomes
+    .filter_map((service, outcome) => Restart {
+      service,
+      at: try outcome.restart_at,
+      rank: outcome.rank,
+    })
+    .sorted_by(restart => (restart.at, restart.rank))
 }
 
 // When the last service is back. Until then, one may still dial the old primary.
-pub fn Plan.finished_at(self) -> Int { @outcomes.map((_, outcome) => outcome.back_at).max() else 0 }
+pub fn Plan.finished_at(self) -> Int {
+  claim every _, outcome in @outcomes { result >= outcome.back_at }
+
+  @outcomes.map((_, outcome) => outcome.back_at).max() else 0
+}
 
 pub fn Outcome.needs_edits(self) -> Bool { @findings.any(finding => not finding.faults.is_empty()) }
 

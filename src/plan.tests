@@ -15,7 +15,7 @@ fn timing(one: Service) -> (Int?, Int) {
 }
 
 fn order(plan: Plan) -> List<Text> {
-  plan.restarts().map(restart => "{restart.service} {restart.at}")
+  plan.restarts.map(restart => "{restart.service} {restart.at}")
 }
 
 test "a service that follows waits for the promotion, the TTL and its own cache" {

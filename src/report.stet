@@ -3,7 +3,7 @@
 // It's given only the plan, which holds nothing of a connection string but the hosts that lead to
 // a database. The inventory has the other hosts too, which could be pieces of a password.
 import unicode
-import ./plan { Outcome, Plan }
+import ./plan { Outcome, Plan, Restart }
 import ./switch { Route, Server }
 import ./verdicts { Fault, Finding, HostProblem, RestartReason }
 
@@ -127,16 +127,22 @@ fn remedy(fault: Fault) -> Text {
 }
 
 fn restart_lines(plan: Plan) -> List<Text> {
-  var lines = List<Text>()
-  for at, restart in plan.restarts() {
-    outcome = plan.outcomes[restart.service]
-    var line = "{at + 1}. {restart.service} at {duration(restart.at)}"
-    if not outcome.waits_for.is_empty() { line += ", after {outcome.waits_for.join(", ")}" }
-    if outcome.needs_edits() { line += ", with its edits" }
-    lines.push(line)
+  claim result.size == plan.restarts.size
+  claim every at, restart in plan.restarts {
+    result[at].starts_with("{at + 1}. {restart.service} at ")
   }
 
-  lines
+  List.filled_by(plan.restarts.size, at => restart_line(plan, at + 1, plan.restarts[at]))
+}
+
+fn restart_line(plan: Plan, number: Int, restart: Restart) -> Text {
+  claim result.starts_with("{number}. {restart.service} at ")
+
+  outcome = plan.outcomes[restart.service]
+  var line = "{number}. {restart.service} at {duration(restart.at)}"
+  if not outcome.waits_for.is_empty() { line += ", after {outcome.waits_for.join(", ")}" }
+  if outcome.needs_edits() { line += ", with its edits" }
+  line
 }
 
 fn closing(plan: Plan) -> Text {
