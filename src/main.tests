@@ -2,6 +2,7 @@
 import json
 import server/scenarios { CommandResult, run_command }
 import ./helpers { Piece, password_of }
+import ./targets { Unparsed }
 
 const example: Str = embed "../example/inventory.json"
 const example_report: Str = embed "../example/report.txt"
@@ -143,5 +144,28 @@ test "a password on the command line isn't repeated" with scenarios {
     expect result.exit_code == 2
       and result.stdout.is_empty()
       and not result.stderr.contains("hunter")
+  })
+}
+
+test "an unparsed string is shown only by its location" with scenarios {
+  (url, problem) = each(
+    ("host=db user=ann password=hunter2", Unparsed.not_a_url),
+    ("postgres://ann:[REDACTED]@db/shop", Unparsed.unescaped),
+    ("redis://ann:hunter2@db/shop", Unparsed.unknown_scheme),
+    ("postgres://db,ann:hunter2/shop", Unparsed.bad_host),
+    ("postgres://ann:hunter2@db/shop?port=1,2", Unparsed.uneven_lists),
+    ("postgres://ann:hunter2@db/shop?host=db&host=db", Unparsed.repeated_option),
+    ("jdbc:mariadb://db:5432/shop?localSocket=/run/mysqld.sock", Unparsed.set_elsewhere),
+    ("mysql://ann:hunter2@db,localhost/shop", Unparsed.mysql_localhost),
+    ("postgres://db/shop?password=a&hunter=2", Unparsed.unknown_option),
+  )
+
+  with_tool(() => {
+    blank = run_on(inventory_with("")).stdout
+    expect blank.contains("app, writer at .env:1: unknown\n")
+    expect run_on(inventory_with(url)) == CommandResult {
+      exit_code: 1,
+      stdout: blank.replace(Unparsed.not_a_url.remedy, problem.remedy),
+    }
   })
 }

@@ -165,6 +165,13 @@ pub fn make(inventory: Inventory) -> Plan {
     any service in inventory.services { service.name == name }
   }
 
+  claim every service in inventory.services {
+    result.outcomes.get(service.name) is some(outcome)
+      and every at, connection in service.connections {
+        outcome.findings.get(at) == verdicts.judge(inventory.switch, service, connection)
+      }
+  }
+
   claim lists_each_restart_once(result.outcomes, result.restarts)
   claim every at, restart in result.restarts {
     every other_at, other in result.restarts {
@@ -191,6 +198,10 @@ pub fn make(inventory: Inventory) -> Plan {
 
 fn outcome_of(inventory: Inventory, service: Service, earlier: Map<Label, Outcome>) -> Outcome {
   proved require are_consistent(earlier)
+  claim every at, connection in service.connections {
+    result.findings.get(at) == verdicts.judge(inventory.switch, service, connection)
+  }
+
   claim result.rank == earlier.size
   claim is_fair_verdict(inventory, service, result)
   claim waits_for_new_answers(inventory, service, result)
