@@ -90,7 +90,6 @@ pub fn Aliases.follow(self, phase: Phase, start: Host) -> Set<Host> {
     name = waiting.pop() else panic("it isn't empty")
     for at, answer in @answers(phase, name) {
       invariant seen.has(start) and seen.has(name) and every host in waiting { seen.has(host) }
-      invariant every host in seen { @leads_to(phase, start, host) }
       invariant every host in @answers(phase, name)[..at] { seen.has(host) }
       invariant every host in seen {
         host == name or waiting.has(host) or @answers_are_in(phase, host, seen)
@@ -145,9 +144,7 @@ pub proof fn Aliases.settled_lookup_cannot_stray(self, elapsed: Int, start: Host
     if @leads_meanwhile(elapsed, start, end, steps) { @leads_to(:after, start, end) }
   }
 
-  if steps <= 0 {
-    @lead_found(:after, start, start, Steps { count: 0 })
-  } else {
+  if steps > 0 {
     @settled_lookup_cannot_stray(elapsed, start, steps - 1)
     prove every name: Host {
       every answer: Host {

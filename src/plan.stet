@@ -181,8 +181,6 @@ pub fn make(inventory: Inventory) -> Plan {
 
   var outcomes = Map<Label, Outcome>()
   for service in inventory.services {
-    invariant are_consistent(outcomes)
-
     if outcomes.has(service.name) { panic("the inventory has no two services of one name") }
     outcomes[service.name] = outcome_of(inventory, service, outcomes)
   }

@@ -204,6 +204,9 @@ fn judge_target(
   }
 
   if all_routes.all(route => route.stays_at(:other)) {
+    // Its first host leads to another database, so it isn't a writer that should be called ready.
+    prove routes.is_empty() or all_routes[0].ends_only_at(:other)
+    prove not is_safe_to_write(switch, connection)
     return Finding { ..finding, verdict: :unaffected, is_interrupted: false }
   }
 
