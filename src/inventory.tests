@@ -104,3 +104,8 @@ test "a label that only says where a password is kept is accepted" {
 
   expect complaint("a.env:1", label) == "accepted"
 }
+
+test "a label can't be blank, or add a line to the report" {
+  expect complaint("web", " ") == "services[0].name: can't be blank"
+  expect complaint("web", `web\n  2. api`) == "services[0].name: can't have control characters"
+}

@@ -59,6 +59,20 @@ test "an unknown host is given by its position" with scenarios {
   })
 }
 
+test "a string with two faults gets both edits" with scenarios {
+  with_tool(() => {
+    report = run_on(inventory_with("postgres://old/x?targetServerType=secondary")).stdout
+    expect report.contains("""
+      Required edits
+        .env:1 (app): make new:5432 the only host
+        .env:1 (app): remove target_session_attrs or targetServerType
+
+      Restart order
+        1. app at 1h, with its edits
+      """)
+  })
+}
+
 test "an inventory with no services has nothing to do" with scenarios {
   with_tool(() => {
     result =
