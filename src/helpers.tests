@@ -31,6 +31,11 @@ pub fn sample_switch() -> Switch {
     // Before and after, stats leads to metrics. But spare's old answer sends it to the old primary.
     ("stats", "metrics", "spare", 5),
     ("spare", "old", "metrics", 40),
+
+    // These end at the new primary, but a lookup may first be sent to a server that isn't stopped.
+    ("from_metrics", "metrics", "new", 10),
+    ("from_proxy", "proxy", "new", 10),
+    ("via_spare", "spare", "new", 50),
   ])
 
   databases = Databases {

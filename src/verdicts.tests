@@ -69,3 +69,12 @@ test "a service that keeps answers forever needs a restart if one changes" {
   expect finding_for(:writer, each("db", "quick"), jvm).restart_reason == :keeps_answers
   expect finding_for(:reader, "old,new", jvm).verdict == :ready
 }
+
+test "a connection to a server that isn't stopped only leaves it at a restart" {
+  address = each("from_metrics", "from_proxy", "via_spare", "db,from_metrics", "from_proxy?host=db")
+  expect outcome(each(Role.all), address) == "needs_restart"
+}
+
+test "a reader may stay on a server that its string still leads to" {
+  expect outcome(:reader, each("db,metrics", "proxy,db")) == "ready"
+}
