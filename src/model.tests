@@ -153,6 +153,22 @@ test "edits are required for just the strings that don't work in the end" (world
   }
 }
 
+// Only the old primary closes its connections, so one that's made to any other server may last.
+test "a ready service can't be left on a server that its string no longer leads to" (world: World) {
+  predicted = world.plan()
+  for at, draft in world.services {
+    for index, string in draft.used() {
+      if predicted.outcomes["s{at}"].findings[index].verdict != :ready { continue }
+      in_the_end = world.ends(string.named(), long_after)
+      for elapsed in -1..8 {
+        for machine in world.ends(string.named(), elapsed) {
+          expect machine is :old_db | :new_db or in_the_end.has(machine)
+        }
+      }
+    }
+  }
+}
+
 // The world once the required edits are made. A socket may be replaced by any name.
 fn World.edited(self, socket_replacement: Name) -> World {
   var world = copy self
