@@ -21,6 +21,7 @@
 - A reader is ready if any of its hosts can reach the new primary. If another leads to the old one, it gets a warning.
 - A writer that can end up on one of the other databases, as well as on a primary, stays behind.
 - A connection that only accepts a standby (`target_session_attrs=standby` or `read-only`, `targetServerType=secondary` or `slave`) stays behind.
+- Only the old primary closes its connections. So a service needs a restart if its alias moves to the new primary from another database or an unknown server, or if a mix of old and new answers could lead to one, however short their TTLs.
 - A connection that was on the standby all along needs no restart. A reader there isn't interrupted.
 - TTLs along a chain of aliases overlap, so the longest one that changes counts. A service's own cache is added to that.
 - A connection to another database is "unaffected" even if its aliases change, but their old answers count toward its service's times. A service that keeps answers forever isn't restarted or interrupted for that, and stays on the database that it had.

@@ -4,12 +4,23 @@ import ./hosts { Host }
 
 part proofs/aliases
 
-pub type Phase = before | after
+// During the switch, each alias may give its old answers or its new ones.
+pub type Phase = before | during | after
 
 // A lookup may give any one of these.
 pub type Answers = List<Host> where not it.is_empty(), "can't be empty"
 
-pub data Alias { before: Answers, after: Answers, ttl_seconds: u32 }
+pub type Alias {
+  pub readonly before: Answers,
+  pub readonly during: List<Host>,
+  pub readonly after: Answers,
+  pub readonly ttl_seconds: u32,
+}
+  claim every host: Host { @during.has(host) == (@before.has(host) or @after.has(host)) }
+
+pub fn Alias.new(take before: Answers, take after: Answers, ttl_seconds: u32) -> Alias {
+  Alias { during: before + after, before, after, ttl_seconds }
+}
 
 pub fn Alias.is_changed(self) -> Bool {
   claim result == any host: Host { @before.has(host) != @after.has(host) }
@@ -40,7 +51,9 @@ pub fn Aliases.new(take by_name: Map<Host, Alias>) -> Aliases {
   changed_ttls = by_name.filter_map((_, alias) => alias.changed_ttl())
   aliases = Aliases { by_name, longest_stale_seconds: changed_ttls.max() }
   names = aliases.by_name.keys()
-  for phase in Phase.all {
+
+  // Two aliases may swap places, which is only a loop until their old answers expire.
+  for phase in [Phase.before, :after] {
     links = names.flat_map(name => aliases.answers(phase, name).map(answer => (name, answer)))
     if graph.dependency_order(names, links) is :cycle(hosts) { fail AliasLoop { phase, hosts } }
   }
@@ -51,7 +64,11 @@ pub fn Aliases.new(take by_name: Map<Host, Alias>) -> Aliases {
 // A host that isn't an alias has no answers. It's a machine, where a lookup ends.
 pub fn Aliases.answers(self, phase: Phase, name: Host) -> [Host] {
   claim if @by_name.get(name) is some(listed) {
-    result == if phase == :after { listed.after } else { listed.before }
+    result == match phase {
+      :before => listed.before
+      :during => listed.during
+      :after => listed.after
+    }
   } else {
     result.is_empty()
   }
@@ -59,6 +76,7 @@ pub fn Aliases.answers(self, phase: Phase, name: Host) -> [Host] {
   alias = @by_name.get(name) else return []
   match phase {
     :before => alias.before
+    :during => alias.during
     :after => alias.after
   }
 }

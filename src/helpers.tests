@@ -12,7 +12,7 @@ pub fn host_list(names: Str) -> List<Host> { names.words().map(host) }
 // A row is an alias's name, its answers before and after the switch, and its TTL.
 pub fn aliases_of(rows: [(Str, Str, Str, u32)]) -> Aliases {
   Aliases.new(Map.of(rows, ((name, before, after, ttl_seconds)) => {
-    (host(name), Alias { before: host_list(before), after: host_list(after), ttl_seconds })
+    (host(name), Alias.new(host_list(before), host_list(after), ttl_seconds))
   }))
 }
 

@@ -135,11 +135,8 @@ fn switch_of(file: InventoryFile) -> Switch {
       fail BadInventory { message: "the alias {entry.name} is listed twice" }
     }
 
-    by_name[entry.name] = Alias {
-      before: entry.before,
-      after: entry.after else copy entry.before,
-      ttl_seconds: entry.ttl_seconds,
-    }
+    by_name[entry.name] =
+      Alias.new(entry.before, entry.after else copy entry.before, entry.ttl_seconds)
   }
 
   databases = Databases {

@@ -105,6 +105,7 @@ table explain_hosts(problem: HostProblem) -> Str {
 }
 
 table explain_restart(reason: RestartReason) -> Str {
+  :keeps_connection => "It may stay connected to a server that isn't stopped."
   :never_reconnects => "The service doesn't reconnect by itself."
   :keeps_answers    => "The service keeps an alias's old answer forever."
 }

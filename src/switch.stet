@@ -92,6 +92,9 @@ pub data Route {
 
   // How long an old answer may be given, or none if no alias on the way changes.
   stale_seconds: u32?,
+
+  // Whether a connection can be left open to a server that the address no longer leads to.
+  can_strand: Bool,
 }
 
 // Whether dialing `endpoint` after the switch ends somewhere, and whichever answers are given,
@@ -123,6 +126,18 @@ pub spec fn Switch.led_to_old_primary(self, endpoint: Endpoint) -> Bool {
   }
 }
 
+// Whether each server that `endpoint` leads to, on any mix of old and new answers, is the one
+// that's stopped, the one that's promoted, or one that it still leads to in the end.
+pub spec fn Switch.strands_no_connection(self, endpoint: Endpoint) -> Bool {
+  every machine: Endpoint {
+    if can_end_at(@aliases, :during, endpoint, machine) {
+      @old_machines.has(machine)
+        or @new_machines.has(machine)
+        or can_end_at(@aliases, :after, endpoint, machine)
+    }
+  }
+}
+
 // Whether dialing `endpoint` can end at one of the inventory's databases, before or after.
 pub spec fn Switch.knows(self, endpoint: Endpoint) -> Bool {
   any machine: Endpoint {
@@ -138,6 +153,7 @@ pub fn Switch.route(self, endpoint: Endpoint) -> Route {
   claim if result.ends_only_at(:other) { @only_reaches_others(endpoint) }
   claim result.stale_seconds == @aliases.stale_seconds(endpoint.host)
   claim result.ends_only_at(:new_primary) == @only_reaches_new_primary(endpoint)
+  claim result.can_strand == not @strands_no_connection(endpoint)
 
   before = @servers(:before, endpoint)
   after = @servers(:after, endpoint)
@@ -147,7 +163,15 @@ pub fn Switch.route(self, endpoint: Endpoint) -> Route {
     before,
     after,
     stale_seconds: @aliases.stale_seconds(endpoint.host),
+    can_strand: @can_strand(endpoint),
   }
+}
+
+fn Switch.can_strand(self, endpoint: Endpoint) -> Bool {
+  in_the_end = machines_of(@aliases, :after, endpoint)
+  machines_of(@aliases, :during, endpoint).any(machine => {
+    @server_at(machine) is :other | :unknown and not in_the_end.has(machine)
+  })
 }
 
 fn Switch.servers(self, phase: Phase, endpoint: Endpoint) -> List<Server> {

@@ -18,6 +18,7 @@ test "an alias that moves leads to the old primary and then the new" {
     before: [:old_primary],
     after: [:new_primary],
     stale_seconds: 60,
+    can_strand: false,
   }
 }
 

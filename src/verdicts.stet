@@ -33,7 +33,7 @@ pub table HostProblem | verdict: Verdict {
 }
 
 // Why a connection whose string is right still doesn't follow by itself.
-pub type RestartReason = never_reconnects | keeps_answers
+pub type RestartReason = keeps_connection | never_reconnects | keeps_answers
 
 pub data Finding {
   location: Text,
@@ -92,6 +92,12 @@ pub spec fn may_be_cut_off(switch: Switch, connection: Connection) -> Bool {
   any endpoint in target.endpoints + target.overridden { switch.led_to_old_primary(endpoint) }
 }
 
+spec fn cannot_be_stranded(switch: Switch, connection: Connection) -> Bool {
+  connection.address is :parsed(target) and every endpoint in target.endpoints + target.overridden {
+    switch.strands_no_connection(endpoint)
+  }
+}
+
 // An address that leads to none of the databases could be a piece of a password.
 pub spec fn holds_only_known_addresses(switch: Switch, finding: Finding) -> Bool {
   (every route in finding.routes + finding.overridden {
@@ -122,6 +128,7 @@ pub fn judge(switch: Switch, service: Service, connection: Connection) -> Findin
     (result.verdict is :ready | :needs_restart) == is_safe_to_write(switch, connection)
   }
 
+  claim if result.verdict == :ready { cannot_be_stranded(switch, connection) }
   claim if result.verdict == :unaffected { is_for_other_databases(switch, connection) }
   claim outlasts_old_answers(switch, connection, result, result.stale_seconds)
   claim result.faults.is_empty() == (result.verdict is :unaffected | :ready | :needs_restart)
@@ -171,6 +178,7 @@ fn judge_target(
     (result.verdict is :ready | :needs_restart) == is_safe_to_write(switch, connection)
   }
 
+  claim if result.verdict == :ready { cannot_be_stranded(switch, connection) }
   claim if result.verdict == :unaffected { is_for_other_databases(switch, connection) }
   claim outlasts_old_answers(switch, connection, result, result.stale_seconds)
   claim result.faults.is_empty() == (result.verdict is :unaffected | :ready | :needs_restart)
@@ -228,6 +236,10 @@ fn judge_target(
   }
 
   if not finding.faults.is_empty() { return finding }
+
+  if all_routes.any(route => route.can_strand) {
+    return Finding { ..finding, verdict: :needs_restart, restart_reason: :keeps_connection }
+  }
 
   // The standby's sessions outlive its promotion, so only a writer has anything to wait for.
   if all_routes.all(route => route.stays_at(:new_primary)) and finding.stale_seconds is none {
