@@ -15,6 +15,7 @@ fn with_tool(scene: fn()) {
 fn inventory_with(url: Str, role: Str = "writer", reconnects: Bool = true) -> Text {
   """
     \{"old_primary": "old:5432", "new_primary": "new:5432", "promotion_seconds": 3600,
+     "other_databases": ["metrics:5433"],
      "aliases": [\{"name": "db", "before": ["old"], "after": ["new"], "ttl_seconds": 5}],
      "services": [\{"name": "app", "restart_seconds": 1, "reconnects": {reconnects},
        "dns_cache_seconds": 0,
@@ -56,6 +57,27 @@ test "an unknown host is given by its position" with scenarios {
     expect report.contains("host 2: its address or port isn't one of the inventory's databases")
     expect report.contains("add its unknown server to the inventory, or else make db:5432 the only")
     expect not report.contains("hunter2")
+  })
+}
+
+test "a string for another database isn't sent to the new primary" with scenarios {
+  address = each(
+    "metrics/x?port=5433",
+    "metrics:5433,metrics-b:5433/x",
+    "metrics:5433/x?hostaddr=10.0.3.10",
+    "metrics:5433,metrics-b/x?target_session_attrs=standby",
+  )
+
+  role = each("writer", "reader")
+  with_tool(() => {
+    report = run_on(inventory_with("postgres://{address}", role)).stdout
+    expect report.contains("app, {role} at .env:1: unknown\n")
+    expect report.contains("""
+      Required edits
+        .env:1 (app): add its unknown server to the inventory, or take it out of the string, and check again
+
+      Restart order
+      """)
   })
 }
 
