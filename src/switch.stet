@@ -147,6 +147,15 @@ pub spec fn Switch.knows(self, endpoint: Endpoint) -> Bool {
   }
 }
 
+// Whether dialing `endpoint` can end at `server`, before the switch or after.
+pub spec fn Switch.ever_leads_to(self, endpoint: Endpoint, server: Server) -> Bool {
+  any machine: Endpoint {
+    @server_at(machine) == server
+      and (can_end_at(@aliases, :before, endpoint, machine)
+        or can_end_at(@aliases, :after, endpoint, machine))
+  }
+}
+
 pub fn Switch.route(self, endpoint: Endpoint) -> Route {
   claim if @knows(endpoint) { result.endpoint == endpoint } else { result.endpoint is none }
   claim result.before.has(:old_primary) == @led_to_old_primary(endpoint)

@@ -121,9 +121,33 @@ spec fn suggests_only_the_new_primary(switch: Switch, finding: Finding) -> Bool 
   }
 }
 
+// Whether it leads to one of the other databases and to neither primary, before the switch or
+// after.
+spec fn belongs_elsewhere(switch: Switch, connection: Connection) -> Bool {
+  :parsed(target) = connection.address else return false
+  named = target.endpoints + target.overridden
+  (any endpoint in named { switch.ever_leads_to(endpoint, :other) }) and every endpoint in named {
+    not switch.ever_leads_to(endpoint, :old_primary)
+      and not switch.ever_leads_to(endpoint, :new_primary)
+  }
+}
+
+// No edit moves another database's traffic to the new primary.
+spec fn leaves_other_databases_alone(
+  switch: Switch,
+  connection: Connection,
+  finding: Finding,
+) -> Bool {
+  if belongs_elsewhere(switch, connection) {
+    finding.verdict is :unaffected | :unknown
+      and every fault in finding.faults { fault is not :wrong_hosts(_) }
+  }
+}
+
 pub fn judge(switch: Switch, service: Service, connection: Connection) -> Finding {
   claim holds_only_known_addresses(switch, result)
   claim suggests_only_the_new_primary(switch, result)
+  claim leaves_other_databases_alone(switch, connection, result)
   claim if connection.role == :writer {
     (result.verdict is :ready | :needs_restart) == is_safe_to_write(switch, connection)
   }
@@ -174,6 +198,7 @@ fn judge_target(
   require connection.address == :parsed(target)
   claim holds_only_known_addresses(switch, result)
   claim suggests_only_the_new_primary(switch, result)
+  claim leaves_other_databases_alone(switch, connection, result)
   claim if connection.role == :writer {
     (result.verdict is :ready | :needs_restart) == is_safe_to_write(switch, connection)
   }
