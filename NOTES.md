@@ -20,7 +20,8 @@
 - A service gets the worst prediction of its connections. A dependency lengthens its interruption, but doesn't change its prediction or make it restart.
 - A reader is ready if any of its hosts can reach the new primary. If another leads to the old one, it gets a warning.
 - A writer that can end up on one of the other databases, as well as on a primary, stays behind.
-- A connection that only accepts a standby (`target_session_attrs=standby` or `read-only`, `targetServerType=secondary` or `slave`) stays behind.
+- A string that leads to another database and an unknown server, but to neither primary, is "unknown".
+- A connection that only accepts a standby (`target_session_attrs=standby` or `read-only`, `targetServerType=secondary` or `slave`) stays behind, unless it's for the other databases.
 - Only the old primary closes its connections. So a service needs a restart if its alias moves to the new primary from another database or an unknown server, or if a mix of old and new answers could lead to one, however short their TTLs.
 - A connection that was on the standby all along needs no restart. A reader there isn't interrupted.
 - TTLs along a chain of aliases overlap, so the longest one that changes counts. A service's own cache is added to that.

@@ -180,6 +180,9 @@ fn World.edited(self, socket_replacement: Name) -> World {
       for fault in (findings.pop() else panic("each string has one")).faults {
         string = match fault {
           :refuses_primary => StringDraft { ..string, quirk: 0 }
+          :unknown_beside_other => string.with_only(
+            string.named().first_where(name => @is_elsewhere(string.with_only(name))) else :metrics
+          )
           :unparsed(_) => StringDraft { ..string.with_only(socket_replacement), quirk: 0 }
           :wrong_hosts(wrong) => string.with_only(
             Name.from_name(wrong.replacement.host.name) else panic("it's one of the names")

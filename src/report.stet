@@ -92,6 +92,7 @@ fn explain(fault: Fault) -> Str {
   match fault {
     :unparsed(_) => "The string can't be parsed, so none of it is shown."
     :wrong_hosts(wrong) => explain_hosts(wrong.problem)
+    :unknown_beside_other => explain_hosts(:unknown_server)
     :refuses_primary => "It only accepts a standby, so it will refuse the new primary."
   }
 }
@@ -117,6 +118,8 @@ fn edit_lines(service: Str, finding: Finding) -> List<Text> {
 fn remedy(fault: Fault) -> Text {
   match fault {
     :unparsed(problem) => "{problem.remedy}, and check again"
+    :unknown_beside_other =>
+      "add its unknown server to the inventory, or take it out of the string, and check again"
     :refuses_primary => "remove target_session_attrs or targetServerType"
     :wrong_hosts(wrong) => {
       var text = "make {wrong.replacement} the only host"

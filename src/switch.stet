@@ -162,6 +162,10 @@ pub fn Switch.route(self, endpoint: Endpoint) -> Route {
   claim if result.ends_only_at(:other) { @only_reaches_others(endpoint) }
   claim result.stale_seconds == @aliases.stale_seconds(endpoint.host)
   claim result.ends_only_at(:new_primary) == @only_reaches_new_primary(endpoint)
+  claim every server: Server {
+    result.ever_ends_at(server) == @ever_leads_to(endpoint, server)
+  }
+
   claim result.can_strand == not @strands_no_connection(endpoint)
 
   before = @servers(:before, endpoint)
@@ -192,6 +196,10 @@ fn Switch.servers(self, phase: Phase, endpoint: Endpoint) -> List<Server> {
 
   machines = machines_of(@aliases, phase, endpoint)
   Server.all.filter(server => machines.any(machine => @server_at(machine) == server))
+}
+
+pub fn Route.ever_ends_at(self, server: Server) -> Bool {
+  @before.has(server) or @after.has(server)
 }
 
 // Whether the address leads to this server after the switch, and to no other.

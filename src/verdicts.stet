@@ -14,7 +14,11 @@ pub table Verdict | title: Str        | takes_restart: Bool {
 }
 
 // What's wrong with a connection string. Each takes an edit to mend.
-pub type Fault = unparsed(Unparsed) | wrong_hosts(WrongHosts) | refuses_primary
+pub type Fault =
+  | unparsed(Unparsed)
+  | wrong_hosts(WrongHosts)
+  | refuses_primary
+  | unknown_beside_other  // It's for another database, but also leads to an unknown server.
 
 pub data WrongHosts {
   problem: HostProblem,
@@ -243,6 +247,10 @@ fn judge_target(
     return Finding { ..finding, verdict: :unaffected, is_interrupted: false }
   }
 
+  if is_meant_for_others(all_routes) {
+    return Finding { ..finding, verdict: :unknown, faults: [:unknown_beside_other] }
+  }
+
   if host_problem(connection.role, routes, overridden) is some(problem) {
     replacement = replacement_for(switch, all_routes)
     finding.verdict = problem.verdict
@@ -274,6 +282,13 @@ fn judge_target(
   finding.restart_reason = restart_reason(service, finding.stale_seconds)
   if finding.restart_reason is not none { finding.verdict = :needs_restart }
   finding
+}
+
+fn is_meant_for_others(routes: [Route]) -> Bool {
+  routes.any(route => route.ever_ends_at(:other))
+    and not routes.any(
+      route => route.ever_ends_at(:old_primary) or route.ever_ends_at(:new_primary)
+    )
 }
 
 // A reader needs one way to the new primary. A writer must have no way to anywhere else.

@@ -10,7 +10,7 @@ fn outcome(role: Role, address: Str) -> Text {
   faults = finding.faults.map(fault => match fault {
     :wrong_hosts(wrong) => ", {wrong.problem}, use {wrong.replacement}"
     :unparsed(problem) => ", {problem}"
-    :refuses_primary => ", refuses_primary"
+    else => ", {fault}"
   })
 
   "{finding.verdict}{faults.join("")}"
@@ -48,6 +48,12 @@ test "a connection that insists on a standby loses it" {
 
 test "a connection to another database is unaffected" {
   expect outcome(each(Role.all), "metrics?target_session_attrs=standby") == "unaffected"
+}
+
+test "one that also leads to an unknown server is in doubt, unless it leads to a primary too" {
+  expect outcome(each(Role.all), each("metrics,proxy", "proxy?host=metrics", "metrics?host=proxy"))
+    == "unknown, unknown_beside_other"
+  expect outcome(:writer, "metrics,proxy,db") == "stays_behind, other_database, use db:5432"
 }
 
 test "a string that can't be parsed is timed by the slowest alias that changes" {
