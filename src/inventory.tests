@@ -44,6 +44,14 @@ test "an inventory that contradicts itself is refused" {
     == "no restart order exists, as the dependencies form a loop: web -> api -> web"
 }
 
+test "the standby's name can't pass to another machine" {
+  expect complaint(
+    `"name": "legacy", "before": ["db"]`,
+    `"name": "new", "before": ["b"], "after": ["c"]`,
+  )
+    == "new_primary leads to b:5432 today, but to c:5432 after the switch, so name the standby itself"
+}
+
 test "a mistake in the JSON is located" {
   expect complaint(`"reconnects": true,`, "") == "services[0].reconnects: is needed"
   expect complaint(`"forever"`, "-1")
