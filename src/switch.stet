@@ -35,6 +35,16 @@ pub type Switch {
   }
   claim every machine in @old_machines { not @new_machines.has(machine) }
 
+  // The new primary is today's standby, unless its name only leads to the old primary today.
+  claim every today: Endpoint {
+    if can_end_at(@aliases, :before, @databases.new_primary, today)
+        and not @old_machines.has(today) {
+      every machine in @new_machines {
+        can_end_at(@aliases, :before, @databases.new_primary, machine)
+      }
+    }
+  }
+
 // Two of the inventory's databases are on this machine and port.
 pub data SameServer { machine: Endpoint }
 
