@@ -6,7 +6,7 @@ import json { Json }
 import ./aliases { Alias, AliasLoop, Aliases, Answers }
 import ./connection_strings { ConnectionString }
 import ./hosts { Endpoint, Host }
-import ./switch { Databases, SameServer, Switch }
+import ./switch { Databases, SameServer, StandbyMoves, Switch }
 import ./targets { Target, Unparsed }
 
 // A service's name or a string's location. Both are printed, and it's easy to paste a whole line of
@@ -151,6 +151,7 @@ fn switch_of(file: InventoryFile) -> Switch {
         AliasLoop(ring) =>
           "the aliases form a loop {ring.phase} the switch: {loop_text(ring.hosts)}"
         SameServer(same) => "two of the databases are the same server, {same.machine}"
+        StandbyMoves(move) => "new_primary leads to {move.from} today, but to {move.to} after the switch, so name the standby itself"
       },
     }
   }

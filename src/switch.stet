@@ -48,6 +48,9 @@ pub type Switch {
 // Two of the inventory's databases are on this machine and port.
 pub data SameServer { machine: Endpoint }
 
+// The new primary's name leads to one machine today, and to another after the switch.
+pub data StandbyMoves { from: Endpoint, to: Endpoint }
+
 pub fn Switch.new(take databases: Databases, take aliases: Aliases) -> Switch {
   old_machines = machines_of(aliases, :before, databases.old_primary)
   new_machines = machines_of(aliases, :after, databases.new_primary)
@@ -61,6 +64,13 @@ pub fn Switch.new(take databases: Databases, take aliases: Aliases) -> Switch {
 
   for machine in new_machines {
     if other_machines.has(machine) { fail SameServer { machine } }
+  }
+
+  today = machines_of(aliases, :before, databases.new_primary)
+  if today.first_where(machine => not old_machines.has(machine)) is some(standby) {
+    for machine in new_machines {
+      if not today.has(machine) { fail StandbyMoves { from: standby, to: machine } }
+    }
   }
 
   Switch { databases, aliases, old_machines, new_machines, other_machines }

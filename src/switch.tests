@@ -40,6 +40,15 @@ test "the primaries may share a name that moves, or a machine with two ports" {
   expect switch_between("a:1", "a:2").route(endpoint("a:2")).ends_only_at(:new_primary)
 }
 
+test "the standby's name may lose a machine, but can't gain one" {
+  databases = Databases { old_primary: endpoint("a:1"), new_primary: endpoint("db:1"), others: [] }
+  narrowed = Switch.new(databases, aliases_of([("db", each("a b", "b c", "b"), "b", 60)]))
+  expect narrowed.new_machines == [endpoint("b:1")]
+  expect Switch.new(databases, aliases_of([
+    ("db", each("a b", "b"), each("c", "b c"), 60),
+  ])) fails StandbyMoves { .. }
+}
+
 test "one server can't be two of the databases" {
   expect switch_between("b:1", "db:1") fails SameServer { .. }
   expect switch_between("a:1", "b:1", other: each("a:1", "b:1", "db:1")) fails SameServer { .. }
