@@ -36,6 +36,13 @@ test "an unescaped character in a password option is caught" {
   ) fails :unescaped
 }
 
+test "a JDBC host isn't taken for part of the next host's user" {
+  expect split(
+    "{each("jdbc", "JDBC")}:mysql://old:3306,app:secret@new:3306/shop",
+    [],
+  ) fails :unescaped
+}
+
 test "any password is accepted once it's escaped" (password: Text) {
   expect entries_of("postgres://app:{password.percent_encode()}@db:1/shop") == ["db 1"]
 }
