@@ -54,6 +54,10 @@ data Draft {
   is_reversed: Bool,
 }
 
+fn Draft.is_jdbc(self) -> Bool { @scheme is :jdbc | :mariadb }
+
+fn Place.in_url(self) -> Text { "{@url_host.written}{after(":", @url_port)}" }
+
 fn Draft.url(self, extra_options: [Text] = []) -> Text {
   var options = @decoys.filter_map(decoy => "{(try decoy).text}")
   if @has_host {
@@ -72,8 +76,11 @@ fn Draft.url(self, extra_options: [Text] = []) -> Text {
   if @is_reversed { options.reverse() }
 
   var url = "{@scheme.text}://"
-  if @has_user { url += "old:1,new:2@" }
-  url += @places.map(place => "{place.url_host.written}{after(":", place.url_port)}").join(",")
+  if @has_user {
+    url += if @is_jdbc() { "old:1%2Cnew:2@" } else { "old:1,new:2@" }
+  }
+
+  url += @places.map(place => place.in_url()).join(",")
   if @has_path { url += "/shop" }
   if options.is_empty() { url } else { "{url}?{options.join("&")}" }
 }
@@ -102,6 +109,25 @@ test "a string gives the hosts that it was written from" (draft: Draft) {
   expect not target.refuses_primary
   expect targets.parse(draft.url(["targetServerType=slave"]))
     == Target { ..target, refuses_primary: true }
+}
+
+// A JDBC driver splits the list at its commas first, and lets each host have its own user.
+test "a JDBC string gives all its hosts or none, whichever have users" (
+  places: Places,
+  has_user: [Bool; 3],
+) {
+  scheme = each(Scheme.jdbc, Scheme.mariadb)
+  entries = List.filled_by(places.size, at => {
+    "{if has_user[at] { "app:secret@" } else { "" }}{places[at].in_url()}"
+  })
+
+  url = "{scheme.text}://{entries.join(",")}/shop"
+  if has_user[1..places.size].has(true) {
+    expect targets.parse(url) fails :unescaped
+  } else {
+    expect targets.parse(url).endpoints.map(endpoint => "{endpoint}")
+      == places.map(place => "{place.url_host.meant}:{place.url_port else scheme.port}")
+  }
 }
 
 // Each of these makes some driver dial a server that the URL's hosts don't show.
