@@ -4,7 +4,7 @@ from urllib.parse import parse_qsl, unquote, urlsplit
 
 from stet import Entry, Parts, QueryOption, SplitError
 
-SCHEME = re.compile(r"(?:jdbc:)?([a-z][a-z0-9+_]*)://", re.ASCII | re.IGNORECASE)
+SCHEME = re.compile(r"(?P<jdbc>jdbc:)?(?P<name>[a-z][a-z0-9+_]*)://", re.ASCII | re.IGNORECASE)
 
 # urlsplit silently drops tabs, newlines and whatever follows a #, though a driver may not.
 NEVER_ALLOWED = re.compile(r"[\x00-\x20\x7f#]|%(?![0-9A-Fa-f]{2})")
@@ -28,11 +28,15 @@ def split(url: str, option_names: list[str]) -> Parts:
     if rest.count("@") != min(authority.count("@"), 1) or "[" in credentials or "]" in credentials:
         raise SplitError.unescaped()
 
+    # A JDBC driver splits the hosts at their commas first, so what's before this one is a host.
+    if scheme["jdbc"] and "," in credentials:
+        raise SplitError.unescaped()
+
     entries = [split_entry(entry) for entry in host_list.split(",")] if host_list else []
     options = split_options(query)
     wanted = [QueryOption(name, value) for name, value in options if name in option_names]
     other_names = [name for name, _ in options if name not in option_names]
-    return Parts(scheme[1].lower(), entries, wanted, other_names)
+    return Parts(scheme["name"].lower(), entries, wanted, other_names)
 
 
 def split_authority_and_query(rest):
