@@ -53,6 +53,13 @@ test "a bad host or port is refused" {
   ) fails :bad_host
 }
 
+test "an option that chooses the server is refused if its driver would refuse the value" {
+  expect parse("postgres://a/x?hostaddr={each("b", "10.0.0.1,b&host=a,a")}") fails _
+  expect parse(
+    "postgres://a/x?{each("target_session_attrs=master", "targetServerType=read-write")}"
+  ) fails :unknown_option
+}
+
 test "lists of different lengths are refused" {
   expect parse(
     "postgres://{each("a?port=1,2", "a,b?host=c", "a?hostaddr=::1,::2")}"
