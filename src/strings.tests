@@ -111,6 +111,34 @@ test "a string gives the hosts that it was written from" (draft: Draft) {
     == Target { ..target, refuses_primary: true }
 }
 
+// These are from the manuals of libpq and pgJDBC.
+table SessionValue | text: Str         | for_libpq: Bool | for_jdbc: Bool | is_standby_only: Bool {
+  anything         | "any"             | true            | true           | false
+  primary          | "primary"         | true            | true           | false
+  read_write       | "read-write"      | true            | false          | false
+  prefer_standby   | "prefer-standby"  | true            | false          | false
+  read_only        | "read-only"       | true            | false          | true
+  standby          | "standby"         | true            | false          | true
+  master           | "master"          | false           | true           | false
+  prefer_primary   | "preferPrimary"   | false           | true           | false
+  prefer_secondary | "preferSecondary" | false           | true           | false
+  prefer_slave     | "preferSlave"     | false           | true           | false
+  secondary        | "secondary"       | false           | true           | true
+  slave            | "slave"           | false           | true           | true
+}
+
+test "each session option takes just its own driver's values" {
+  value = each(SessionValue.all)
+  (name, is_taken) =
+    each(("target_session_attrs", value.for_libpq), ("targetServerType", value.for_jdbc))
+  url = "postgres://db/shop?{name}={value.text}"
+  if is_taken {
+    expect targets.parse(url).refuses_primary == value.is_standby_only
+  } else {
+    expect targets.parse(url) fails :unknown_option
+  }
+}
+
 // A JDBC driver splits the list at its commas first, and lets each host have its own user.
 test "a JDBC string gives all its hosts or none, whichever have users" (
   places: Places,

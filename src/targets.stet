@@ -1,4 +1,5 @@
 // Works out which hosts a connection string dials, by libpq's rules.
+import addr
 import ./drivers { Family }
 import ./hosts { Endpoint, Host }
 import ./splitter { Entry, Parts }
@@ -96,6 +97,9 @@ fn target_of(parts: Parts) -> Target {
       and dials_as_libpq_does(parts, known, result)
       and hides_no_host(parts, known, result)
   }
+
+  // libpq doesn't look a hostaddr up, so a name there leads nowhere.
+  claim if succeeds { every host in listed(parts, "hostaddr", []) { addr.parse(host) is not none } }
 
   claim if succeeds {
     result.refuses_primary == any option in parts.options {
