@@ -29,7 +29,7 @@
 - A service with an unparsed string is timed by the slowest alias that changes, since it may turn out to use any.
 - The suggested host is the string's first that leads only to the new primary, or else the new primary itself.
 - Hosts are compared without regard to case, a final dot or how an IP address is spelled. Search domains aren't applied, and a missing port is the scheme's default, whatever the service's environment says.
-- A string is unparsed if it has a space, a `#`, a stray `%`, an `@` other than the one before the host, a bracket in its user or password (or after `jdbc:`, a comma), or an option with no `=`. So is one that uses a socket or a service file, names no host, repeats an option that chooses the server, or is in libpq's `key=value` form.
-- A string is also unparsed if it has an option, a `+driver`, or a value of `target_session_attrs` or `targetServerType` that src/drivers.stet doesn't list. The values of options that don't choose the server aren't checked.
+- A string is unparsed if it has a space, a `#`, a stray `%`, an `@` other than the one before the host, a bracket in its user or password (or after `jdbc:`, a comma), or an option with no `=`. So is one that uses a socket or a service file, names no host, has a `hostaddr` that isn't an IP address, repeats an option that chooses the server, or is in libpq's `key=value` form.
+- A string is also unparsed if it has an option, a `+driver`, or a value of `target_session_attrs` or `targetServerType` that src/drivers.stet doesn't list for it. The values of options that don't choose the server aren't checked.
 - In a MySQL or MariaDB URL, `localhost` counts as a socket, as it does for their own clients.
 - The inventory is refused if it has an unknown field, a loop of aliases or of dependencies, a repeated alias or service, a dependency that isn't listed, or a primary that's the same server as another of its databases. So is one whose `new_primary` leads to a standby today and to another machine after the switch, and one with a service name or location that looks as if it holds a password.

@@ -67,10 +67,20 @@ pub const redirecting_options = word_set("""
   unix_sock unix_socket
   """)
 
-// The values of target_session_attrs and targetServerType.
-pub const standby_only_values = word_set("standby read-only secondary slave")
-pub const primary_accepting_values = word_set("""
-  any read-write primary prefer-standby master preferPrimary preferSecondary preferSlave
-  """)
+// The values of libpq's target_session_attrs, and of JDBC's targetServerType.
+const libpq_session_values = word_set("any primary read-write prefer-standby read-only standby")
+
+const jdbc_session_values =
+  word_set("any primary master preferPrimary preferSecondary preferSlave secondary slave")
+
+pub const standby_only_values = word_set("read-only standby secondary slave")
+
+pub fn takes_session_value(option: Str, value: Str) -> Bool {
+  match option {
+    "target_session_attrs" => libpq_session_values.has(value)
+    "targetservertype" => jdbc_session_values.has(value)
+    else => panic("it's a session option")
+  }
+}
 
 fn word_set(text: Str) -> Set<Text> { Set.of(text.words().map(word => copy word)) }

@@ -189,6 +189,7 @@ test "an unparsed string is shown only by its location" with scenarios {
     ("postgres://ann:[REDACTED]@db/shop", Unparsed.unescaped),
     ("redis://ann:hunter2@db/shop", Unparsed.unknown_scheme),
     ("postgres://db,ann:hunter2/shop", Unparsed.bad_host),
+    ("postgres://ann:hunter2@db/shop?hostaddr=new", Unparsed.named_hostaddr),
     ("postgres://ann:hunter2@db/shop?port=1,2", Unparsed.uneven_lists),
     ("postgres://ann:hunter2@db/shop?host=db&host=db", Unparsed.repeated_option),
     ("jdbc:mariadb://db:5432/shop?localSocket=/run/mysqld.sock", Unparsed.set_elsewhere),

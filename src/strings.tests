@@ -94,6 +94,11 @@ fn Draft.address(self, machine: Machine, port: PortNumber?) -> Text {
 }
 
 test "a string gives the hosts that it was written from" (draft: Draft) {
+  if draft.has_hostaddr and draft.places.any(place => place.hostaddr is :db | :shouted | :escaped) {
+    expect targets.parse(draft.url()) fails :named_hostaddr
+    return
+  }
+
   var dialed = List<Text>(), named = Set<Text>()
   for place in draft.places {
     port = if draft.has_port { place.port } else { place.url_port }

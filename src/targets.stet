@@ -24,6 +24,7 @@ pub table Unparsed | remedy: Str {
   unescaped        | "percent-encode the special characters in its user, password and options"
   unknown_scheme   | "use a postgres, postgresql, mysql or mariadb URL"
   bad_host         | "write each host as a name or an IP address, with a port from 1 to 65535"
+  named_hostaddr   | "write each hostaddr as an IP address"
   uneven_lists     | "give it one port, or as many ports and hostaddr values as hosts"
   repeated_option  | "give each option that chooses the server only once"
   set_elsewhere    | "name the host in the URL, in place of a socket, a service file or a default"
@@ -99,7 +100,9 @@ fn target_of(parts: Parts) -> Target {
   }
 
   // libpq doesn't look a hostaddr up, so a name there leads nowhere.
-  claim if succeeds { every host in listed(parts, "hostaddr", []) { addr.parse(host) is not none } }
+  claim if succeeds {
+    every host in listed(parts, "hostaddr", []) { addr.parse(host) is not none }
+  }
 
   claim if succeeds {
     result.refuses_primary == any option in parts.options {
@@ -126,6 +129,11 @@ fn target_of(parts: Parts) -> Target {
   if dialed.all(host => host.is_empty()) { fail Unparsed.set_elsewhere }
 
   endpoints = pair_up(dialed, ports, family)
+  if option_list(parts, "hostaddr") is some(addresses)
+      and addresses.any(address => addr.parse(address) is none) {
+    fail Unparsed.named_hostaddr
+  }
+
   var written = List<Endpoint>()
   if url_hosts != [""] { written += pair_up(url_hosts, url_ports, family) }
   if names != [""] and not names.is_empty() {
@@ -159,9 +167,11 @@ fn target_of(parts: Parts) -> Target {
 
 fn refuses_primary(parts: Parts) -> Bool {
   options = parts.options.filter(option => session_options.has(option.name))
-  if options.any(option => drivers.standby_only_values.has(option.value)) { return true }
-  if options.all(option => drivers.primary_accepting_values.has(option.value)) { return false }
-  fail Unparsed.unknown_option
+  if not options.all(option => drivers.takes_session_value(option.name, option.value)) {
+    fail Unparsed.unknown_option
+  }
+
+  options.any(option => drivers.standby_only_values.has(option.value))
 }
 
 fn option_list(parts: Parts, name: Str) -> List<Text>? {

@@ -54,7 +54,7 @@ test "a bad host or port is refused" {
 }
 
 test "an option that chooses the server is refused if its driver would refuse the value" {
-  expect parse("postgres://a/x?hostaddr={each("b", "10.0.0.1,b&host=a,a")}") fails _
+  expect parse("postgres://a/x?hostaddr={each("b", "10.0.0.1,b&host=a,a")}") fails :named_hostaddr
   expect parse(
     "postgres://a/x?{each("target_session_attrs=master", "targetServerType=read-write")}"
   ) fails :unknown_option
