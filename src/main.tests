@@ -51,6 +51,14 @@ test "a reader that can fall back is warned" with scenarios {
   })
 }
 
+test "so is one whose old host is overridden, or that has another edit to make" with scenarios {
+  address = each("old/x?host=db", "old,new/x?target_session_attrs=standby")
+  with_tool(() => {
+    result = run_on(inventory_with("postgres://{address}", role: "reader"))
+    expect result.stdout.contains("It may read stale data")
+  })
+}
+
 test "an unknown host is given by its position" with scenarios {
   with_tool(() => {
     report = run_on(inventory_with("postgres://db,hunter2/x")).stdout
