@@ -258,6 +258,21 @@ test "the printed list is numbered, and in order of time" (world: World) {
   expect rest.cut_text("\n\n").0.lines().map(line => "{line.cut(',').0}\n").join("") == lines
 }
 
+test "a string is warned about just if it will be left with a way to the old primary" (
+  world: World,
+) {
+  (_, some(rest)) =
+    world.report("plain").cut_text("\nConnections\n") else panic("it has that section")
+
+  // Each string's lines begin with its service's name.
+  printed = "\n{rest.cut_text("\n\n").0}".split_text("\n  s").list()
+  for at, draft in world.edited(:new_db).services {
+    blocks = printed.filter(block => block.starts_with("{at}, "))
+    expect blocks.map(block => block.contains("It may read stale data"))
+      == draft.used().map(string => world.ends(string.named(), long_after).has(:old_db))
+  }
+}
+
 test "making the edits leaves none to make" (world: World) {
   expect not world.edited(:new_db).plan().needs_edits()
 }
