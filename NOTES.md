@@ -18,7 +18,7 @@
 
 ## Other rules
 - A service gets the worst prediction of its connections. A dependency lengthens its interruption, but doesn't change its prediction or make it restart.
-- A reader is ready if any of its hosts can reach the new primary. If another leads to the old one, it gets a warning.
+- A reader is ready if any host that it dials can reach the new primary. If another leads to the old one, even one that an option overrides, it gets a warning.
 - A writer that can end up on one of the other databases, as well as on a primary, stays behind.
 - A string that leads to another database and an unknown server, but to neither primary, is "unknown".
 - A connection that only accepts a standby (`target_session_attrs=standby` or `read-only`, `targetServerType=secondary` or `slave`) stays behind, unless it's for the other databases.

@@ -70,7 +70,7 @@ fn connection_lines(service: Str, finding: Finding) -> List<Text> {
   for route in finding.overridden { lines.push("  overridden host{route_text(route)}") }
   for fault in finding.faults { lines.push("  {explain(fault)}") }
   if finding.restart_reason is some(reason) { lines.push("  {explain_restart(reason)}") }
-  if finding.faults.is_empty() and finding.routes.any(route => route.after.has(:old_primary)) {
+  if finding.keeps_way_to_old_primary() {
     lines.push("  It may read stale data if the old primary comes back.")
   }
 

@@ -53,6 +53,12 @@ pub data Finding {
   stale_seconds: u32? = none,
 }
 
+// Whether one of its hosts leads to the old primary, and no edit replaces that host.
+pub fn Finding.keeps_way_to_old_primary(self) -> Bool {
+  not @faults.any(fault => fault is :wrong_hosts(_))
+    and (@routes + @overridden).any(route => route.after.has(:old_primary))
+}
+
 pub spec fn is_safe_to_write(switch: Switch, connection: Connection) -> Bool {
   connection.address is :parsed(target)
     and not target.endpoints.is_empty()
