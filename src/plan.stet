@@ -137,7 +137,9 @@ spec fn restarts_if_it_must(inventory: Inventory, service: Service, outcome: Out
   }
 
   outcome.verdict is :unaffected | :ready
-    and (every finding in outcome.findings { finding.faults.is_empty() })
+    and (every finding in outcome.findings {
+      finding.faults.is_empty() and finding.verdict is :unaffected | :ready
+    })
     and every connection in service.connections {
       service.reconnects or not may_be_cut_off(inventory.switch, connection)
     }

@@ -34,6 +34,7 @@ pub type Switch {
     }
   }
   claim every machine in @old_machines { not @new_machines.has(machine) }
+  claim every machine in @old_machines + @new_machines { not @other_machines.has(machine) }
 
   // The new primary is today's standby, unless its name only leads to the old primary today.
   claim every today: Endpoint {
@@ -167,10 +168,19 @@ pub spec fn Switch.knows(self, endpoint: Endpoint) -> Bool {
   }
 }
 
+spec fn Switch.runs_on(self, server: Server, machine: Endpoint) -> Bool {
+  match server {
+    :old_primary => @old_machines.has(machine)
+    :new_primary => @new_machines.has(machine)
+    :other => @other_machines.has(machine)
+    :unknown => false
+  }
+}
+
 // Whether dialing `endpoint` can end at `server`, before the switch or after.
 pub spec fn Switch.ever_leads_to(self, endpoint: Endpoint, server: Server) -> Bool {
   any machine: Endpoint {
-    @server_at(machine) == server
+    @runs_on(server, machine)
       and (can_end_at(@aliases, :before, endpoint, machine)
         or can_end_at(@aliases, :after, endpoint, machine))
   }
@@ -183,7 +193,9 @@ pub fn Switch.route(self, endpoint: Endpoint) -> Route {
   claim result.stale_seconds == @aliases.stale_seconds(endpoint.host)
   claim result.ends_only_at(:new_primary) == @only_reaches_new_primary(endpoint)
   claim every server: Server {
-    result.ever_ends_at(server) == @ever_leads_to(endpoint, server)
+    if server != :unknown {
+      result.ever_ends_at(server) == @ever_leads_to(endpoint, server)
+    }
   }
 
   claim result.can_strand == not @strands_no_connection(endpoint)
