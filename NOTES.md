@@ -1,18 +1,9 @@
 # Notes
 
 ## Open questions
-- **Does a remembered answer count as falling back?** Until an alias's old answer expires, any service that uses it may dial the old primary. If that counted, no alias could ever be ready. So a writer is judged by where it goes once the answers have expired, and the plan says how long the old primary has to stay stopped.
-- **Is a writer safe if it lists both primaries, with `target_session_attrs=read-write`?** We say no, since the old primary may come back writable.
-- **Which host counts when a query option overrides it?** The option's, as in libpq. But some drivers ignore such options, so a writer is ready only if the overridden host leads to the new primary too.
-- **What is predicted for a string that can't be parsed, or a host that the inventory doesn't name?** The spec has three predictions, and any of them would be a guess. We say "unknown", and require an edit.
-- **Can a string with an option that we don't know be ready?** We say no, since it may choose the server, as `localSocket` and `socketFactory` do. So a harmless option that's missing from src/drivers.stet makes a string "unknown", until it's added there or left out of the inventory.
 - **Should a reader be ready if only an option sends it to the new primary?** We say yes for `old/shop?host=new`, with a warning and no edit, though a driver that ignores the option stays behind. It could be "unknown", as a writer is.
-- **Should a string be checked against its own driver?** The inventory doesn't say which driver reads it, so we accept what any of them would. `?password=abc==` and `?useSSL=true` are ready, though libpq refuses both. We also can't see a proxy that chooses the server by the user's name, or by `options=endpoint%3D…`.
-- **Should a location be allowed to hold any text?** It's printed as it's written, so a password that the guess in README.md misses, as in `DB_AUTH=sekr` or `app:sekr`, is printed too. Allowing only `FILE:LINE` would stop most of those, but would refuse `vault:secret/db`. The guess also refuses some harmless ones, such as `token-service/.env:DATABASE_URL`.
-- **May a refusal give a position in the file?** We say yes, since it's needed to find the mistake, though it can give away the length of a password before it.
 - **Is a needless restart acceptable?** We ask for one in two such cases: a service that keeps answers forever and dials a floating IP address, which it never looks up, and a reader that doesn't reconnect and lists only the standby and another database.
 - **What if an alias moves from one of the other databases to another?** We say "unaffected", and plan no restart, though an open connection or an answer that's kept forever stays on the first.
-- **Which databases?** The spec names none. We read the URLs of PostgreSQL, MySQL and MariaDB, with or without `jdbc:`.
 
 ## Rules that must always hold
 1. A writer is called ready only if it can reach the new primary and can't fall back to the old one.
@@ -23,6 +14,13 @@
 6. The interruption that's printed allows for every remembered answer, and for every service that's depended on.
 
 ## Other rules
+- A remembered answer doesn't count as falling back. A writer is judged by where it goes once the old answers have expired.
+- A writer that lists both primaries stays behind, even with `target_session_attrs=read-write`.
+- A query option's host is the one that's dialed, as in libpq. But some drivers ignore such options, so a writer is ready only if the overridden host leads to the new primary too.
+- A string that can't be parsed is "unknown", and requires an edit. So is one whose prediction rests on a host that the inventory doesn't name.
+- The URLs of PostgreSQL, MySQL and MariaDB are read, with or without `jdbc:`. A string isn't checked against its own driver, and a proxy's choice of server isn't seen.
+- A location is free text, and is printed as it's written unless README.md's guess finds a password in it.
+- A refusal may give a position in the file.
 - A service gets the worst prediction of its connections. A dependency lengthens its interruption, but doesn't change its prediction or make it restart.
 - A reader is ready if any host that it dials can reach the new primary. If another leads to the old one, even one that an option overrides, it gets a warning.
 - A writer that can end up on one of the other databases, as well as on a primary, stays behind.
