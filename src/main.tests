@@ -214,3 +214,119 @@ test "an unparsed string is shown only by its location" with scenarios {
     }
   })
 }
+
+fn alias_json(name: Str, before: Str, after: Str, ttl_seconds: Int) -> Text {
+  """
+    \{"name": "{name}", "before": ["{before}"], "after": ["{after}"], "ttl_seconds": {ttl_seconds}}
+    """
+}
+
+data Use { role: Text, url: Text }
+
+fn reader(address: Str) -> Use {
+  Use { role: "reader", url: "postgres://app:hunter2@{address}" }
+}
+
+fn service_json(
+  name: Str,
+  strings: [Use],
+  cache: Str = "0",
+  reconnects: Bool = true,
+  restart_seconds: Int = 10,
+  depends_on: List<Text> = [],
+) -> Text {
+  connections = List.filled_by(strings.size, at => """
+    \{"location": "{name}/.env:{at + 1}", "role": "{strings[at].role}", "url": "{strings[at].url}"}
+    """)
+
+  """
+    \{"name": "{name}", "depends_on": {json.encode(depends_on)},
+     "restart_seconds": {restart_seconds}, "reconnects": {reconnects}, "dns_cache_seconds": {cache},
+     "connections": [{connections.join(",")}]}
+    """
+}
+
+// A switch from the cluster's server a to its server b, which is promoted after 30 seconds.
+fn switch_json(cluster: Str, aliases: [Text], services: [Text], others: List<Text> = []) -> Text {
+  port = if cluster == "my" { 3306 } else { 5432 }
+  """
+    \{"old_primary": "{cluster}-a:{port}", "new_primary": "{cluster}-b:{port}",
+     "other_databases": {json.encode(others)}, "promotion_seconds": 30,
+     "aliases": [{aliases.join(",")}], "services": [{services.join(",")}]}
+    """
+}
+
+fn expect_report(source: Str, exit_code: u8, report: Str) {
+  with_tool(() => {
+    expect run_on(source) == CommandResult { exit_code, stdout: "{report}\n" }
+  })
+}
+
+test "a reader that only an option sends to the new primary is in doubt" with scenarios {
+  source = switch_json(
+    "my",
+    [alias_json("db", "my-a", "my-b", 60)],
+    [service_json("reports", [Use { role: "reader", url: "jdbc:mysql://my-a/shop?host=db" }])],
+  )
+
+  expect_report(source, 1, """
+    Switching from my-a:3306 to my-b:3306
+    Times count from when the old primary stops. The standby is promoted and the aliases change at 30s.
+
+    Services
+      SERVICE  PREDICTION  INTERRUPTION
+      reports  unknown     up to 1m40s, once edited
+
+    Connections
+      reports, reader at reports/.env:1: unknown
+        host 1, db:3306: the old primary, then the new primary (remembered for 1m)
+        overridden host, my-a:3306: the old primary
+        A driver that ignores the query option dials the overridden host.
+
+    Required edits
+      reports/.env:1 (reports): make db:3306 the only host, with no host, hostaddr or port option
+
+    Restart order
+      1. reports at 1m30s, with its edits
+
+    Keep the old primary stopped until every service is back, which is expected by 1m40s.
+    """)
+}
+
+test "a reader that reaches the new primary with any driver is ready" with scenarios {
+  source = switch_json(
+    "pg",
+    [alias_json("db", "pg-a", "pg-b", 60)],
+    [
+      service_json("reports", [reader("db/shop?host=pg-b")]),
+      service_json("search", [reader("pg-a,pg-b/shop")]),
+    ],
+  )
+
+  expect_report(source, 0, """
+    Switching from pg-a:5432 to pg-b:5432
+    Times count from when the old primary stops. The standby is promoted and the aliases change at 30s.
+
+    Services
+      SERVICE  PREDICTION  INTERRUPTION
+      reports  ready       up to 1m30s
+      search   ready       up to 30s
+
+    Connections
+      reports, reader at reports/.env:1: ready
+        host 1, pg-b:5432: the new primary
+        overridden host, db:5432: the old primary, then the new primary (remembered for 1m)
+      search, reader at search/.env:1: ready
+        host 1, pg-a:5432: the old primary
+        host 2, pg-b:5432: the new primary
+        It may read stale data if the old primary comes back.
+
+    Required edits
+      none
+
+    Restart order
+      none
+
+    Keep the old primary stopped until every service is back, which is expected by 1m30s.
+    """)
+}
