@@ -74,6 +74,11 @@ fn World.works(self, string: StringDraft, elapsed: Int) -> Bool {
     return @ends(string.named(), elapsed) == Set.of([Name.new_db])
   }
 
+  // Its driver may or may not obey the option.
+  if string.host_option is not none {
+    return string.named().all(name => @lookup(name, elapsed).has(:new_db))
+  }
+
   @ends(string.dialed(), elapsed).has(:new_db)
 }
 

@@ -130,6 +130,13 @@ pub spec fn Switch.only_reaches_new_primary(self, endpoint: Endpoint) -> Bool {
     }
 }
 
+// Whether some choice of new answers takes it to the new primary.
+pub spec fn Switch.can_reach_new_primary(self, endpoint: Endpoint) -> Bool {
+  any machine: Endpoint {
+    @new_machines.has(machine) and can_end_at(@aliases, :after, endpoint, machine)
+  }
+}
+
 // Whether it can only end at the other databases, and at neither primary.
 pub spec fn Switch.only_reaches_others(self, endpoint: Endpoint) -> Bool {
   every machine: Endpoint {
@@ -189,6 +196,7 @@ pub spec fn Switch.ever_leads_to(self, endpoint: Endpoint, server: Server) -> Bo
 pub fn Switch.route(self, endpoint: Endpoint) -> Route {
   claim if @knows(endpoint) { result.endpoint == endpoint } else { result.endpoint is none }
   claim result.before.has(:old_primary) == @led_to_old_primary(endpoint)
+  claim result.after.has(:new_primary) == @can_reach_new_primary(endpoint)
   claim if result.ends_only_at(:other) { @only_reaches_others(endpoint) }
   claim result.stale_seconds == @aliases.stale_seconds(endpoint.host)
   claim result.ends_only_at(:new_primary) == @only_reaches_new_primary(endpoint)

@@ -67,6 +67,14 @@ pub spec fn is_safe_to_write(switch: Switch, connection: Connection) -> Bool {
     and (every endpoint in target.overridden { switch.only_reaches_new_primary(endpoint) })
 }
 
+// A driver that ignores an option dials the overridden hosts, so each of those needs a way too.
+spec fn has_way_to_new_primary(switch: Switch, connection: Connection) -> Bool {
+  connection.address is :parsed(target)
+    and not target.refuses_primary
+    and (any endpoint in target.endpoints { switch.can_reach_new_primary(endpoint) })
+    and (every endpoint in target.overridden { switch.can_reach_new_primary(endpoint) })
+}
+
 pub spec fn is_for_other_databases(switch: Switch, connection: Connection) -> Bool {
   connection.address is :parsed(target)
     and (every endpoint in target.endpoints { switch.only_reaches_others(endpoint) })
@@ -162,6 +170,11 @@ pub fn judge(switch: Switch, service: Service, connection: Connection) -> Findin
     (result.verdict is :ready | :needs_restart) == is_safe_to_write(switch, connection)
   }
 
+  claim if connection.role == :reader {
+    (result.verdict is :ready | :needs_restart) == has_way_to_new_primary(switch, connection)
+  }
+
+  claim if result.verdict == :ready { has_way_to_new_primary(switch, connection) }
   claim if result.verdict == :ready { cannot_be_stranded(switch, connection) }
   claim if result.verdict == :unaffected { is_for_other_databases(switch, connection) }
   claim outlasts_old_answers(switch, connection, result, result.stale_seconds)
@@ -213,6 +226,11 @@ fn judge_target(
     (result.verdict is :ready | :needs_restart) == is_safe_to_write(switch, connection)
   }
 
+  claim if connection.role == :reader {
+    (result.verdict is :ready | :needs_restart) == has_way_to_new_primary(switch, connection)
+  }
+
+  claim if result.verdict == :ready { has_way_to_new_primary(switch, connection) }
   claim if result.verdict == :ready { cannot_be_stranded(switch, connection) }
   claim if result.verdict == :unaffected { is_for_other_databases(switch, connection) }
   claim outlasts_old_answers(switch, connection, result, result.stale_seconds)
