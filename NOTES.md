@@ -1,7 +1,7 @@
 # Notes
 
 ## Open questions
-- **Should a reader be ready if only an option sends it to the new primary?** We say yes for `old/shop?host=new`, with a warning and no edit, though a driver that ignores the option stays behind. It could be "unknown", as a writer is.
+- **Is a host overridden if the option lists it again?** We say no, since it's still dialed. So a reader at `old/shop?host=old,new` is ready, with the stale-data warning, though a driver that ignores the option only dials the old primary.
 - **Is a needless restart acceptable?** We ask for one in two such cases: a service that keeps answers forever and dials a floating IP address, which it never looks up, and a reader that doesn't reconnect and lists only the standby and another database.
 - **What if an alias moves from one of the other databases to another?** We say "unaffected", and plan no restart, though an open connection or an answer that's kept forever stays on the first.
 
@@ -22,7 +22,8 @@
 - A location is free text, and is printed as it's written unless README.md's guess finds a password in it.
 - A refusal may give a position in the file.
 - A service gets the worst prediction of its connections. A dependency lengthens its interruption, but doesn't change its prediction or make it restart.
-- A reader is ready if any host that it dials can reach the new primary. If another leads to the old one, even one that an option overrides, it gets a warning.
+- A reader needs no edit if any host that it dials can reach the new primary, and so can each that an option overrides. If one of them can also lead to the old primary, it gets a warning.
+- A reader that dials the new primary, but has an overridden host that can't reach it, is "unknown". It gets a writer's host edit and times, in place of the warning. If it also accepts only a standby, it stays behind, with both edits.
 - A writer that can end up on one of the other databases, as well as on a primary, stays behind.
 - A string that leads to another database and an unknown server, but to neither primary, is "unknown".
 - A connection that only accepts a standby (`target_session_attrs=standby` or `read-only`, `targetServerType=secondary` or `slave`) stays behind, unless it's for the other databases.

@@ -16,7 +16,8 @@ fn inventory_with(url: Str, role: Str = "writer", reconnects: Bool = true) -> Te
   """
     \{"old_primary": "old:5432", "new_primary": "new:5432", "promotion_seconds": 3600,
      "other_databases": ["metrics:5433"],
-     "aliases": [\{"name": "db", "before": ["old"], "after": ["new"], "ttl_seconds": 5}],
+     "aliases": [\{"name": "db", "before": ["old"], "after": ["new"], "ttl_seconds": 5},
+       \{"name": "both", "before": ["old", "new"], "ttl_seconds": 5}],
      "services": [\{"name": "app", "restart_seconds": 1, "reconnects": {reconnects},
        "dns_cache_seconds": 0,
        "connections": [\{"location": ".env:1", "role": "{role}", "url": {json.quote(url)}}]}]}
@@ -52,7 +53,7 @@ test "a reader that can fall back is warned" with scenarios {
 }
 
 test "so is one whose old host is overridden, or that has another edit to make" with scenarios {
-  address = each("old/x?host=db", "old,new/x?target_session_attrs=standby")
+  address = each("both/x?host=db", "old,new/x?target_session_attrs=standby")
   with_tool(() => {
     result = run_on(inventory_with("postgres://{address}", role: "reader"))
     expect result.stdout.contains("It may read stale data")

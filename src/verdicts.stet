@@ -315,7 +315,8 @@ fn is_meant_for_others(routes: [Route]) -> Bool {
     )
 }
 
-// A reader needs one way to the new primary. A writer must have no way to anywhere else.
+// A reader needs a way to the new primary by one of the hosts that it dials, and by each that's
+// overridden. A writer must have no way to anywhere else.
 fn host_problem(role: Role, routes: [Route], overridden: [Route]) -> HostProblem? {
   claim if role == :writer {
     (result is none)
@@ -323,7 +324,14 @@ fn host_problem(role: Role, routes: [Route], overridden: [Route]) -> HostProblem
   }
 
   reaches_new = can_reach(routes, :new_primary)
-  if role == :reader and reaches_new { return none }
+  if role == :reader and reaches_new {
+    return if overridden.all(route => route.after.has(:new_primary)) {
+      none
+    } else {
+      :driver_dependent
+    }
+  }
+
   if can_reach(routes, :old_primary) {
     return if reaches_new { :falls_back } else { :left_on_old }
   }

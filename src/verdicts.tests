@@ -31,7 +31,18 @@ test "only a reader may fall back to the old primary" {
   expect outcome(:writer, "db,old?target_session_attrs=read-write")
     == "stays_behind, falls_back, use db:5432"
   expect outcome(:writer, "both") == "stays_behind, falls_back, use new:5432"
-  expect outcome(:reader, each("db,old", "both", "elsewhere,db", "old?host=db")) == "ready"
+  expect outcome(:reader, each("db,old", "both", "elsewhere,db", "both?host=db")) == "ready"
+}
+
+test "a reader is in doubt if an overridden host misses the new primary, as a writer is" {
+  address = each("old?host=db", "old,db?host=db&port=5432", "metrics?host=db", "db:6432?port=5432")
+  expect outcome(:reader, address) == "unknown, driver_dependent, use db:5432"
+  expect finding_for(:reader, address) == Finding { ..finding_for(:writer, address), role: :reader }
+}
+
+test "if it also insists on a standby, it stays behind with both edits" {
+  expect outcome(:reader, "old?host=db&target_session_attrs=standby")
+    == "stays_behind, driver_dependent, use db:5432, refuses_primary"
 }
 
 test "a writer isn't ready if a host is in doubt" {
