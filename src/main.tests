@@ -228,6 +228,12 @@ fn reader(address: Str) -> Use {
   Use { role: "reader", url: "postgres://app:hunter2@{address}" }
 }
 
+fn writer(address: Str) -> Use {
+  Use { role: "writer", url: "postgres://app:hunter2@{address}" }
+}
+
+const forever: Str = `"forever"`
+
 fn service_json(
   name: Str,
   strings: [Use],
@@ -329,5 +335,93 @@ test "a reader that reaches the new primary with any driver is ready" with scena
       none
 
     Keep the old primary stopped until every service is back, which is expected by 1m30s.
+    """)
+}
+
+test "a service's cache doesn't hold on to a floating address" with scenarios {
+  aliases: List<Text> = [
+    alias_json("10.0.0.5", "pg-a", "pg-b", 5),
+    `{"name": "db", "before": ["10.0.0.5"], "ttl_seconds": 3600}`,
+  ]
+
+  source = switch_json("pg", aliases, [
+    service_json("billing", [writer("10.0.0.5/shop")], forever, restart_seconds: 45),
+    service_json("api", [writer("db/shop")], cache: "30", depends_on: ["billing"]),
+    service_json("worker", [writer("db/shop")], forever, reconnects: false, depends_on: ["api"]),
+  ])
+
+  expect_report(source, 0, """
+    Switching from pg-a:5432 to pg-b:5432
+    Times count from when the old primary stops. The standby is promoted and the aliases change at 30s.
+
+    Services
+      SERVICE  PREDICTION       INTERRUPTION
+      billing  ready            up to 35s
+      api      ready            up to 35s (needs billing)
+      worker   needs a restart  up to 45s (needs api)
+
+    Connections
+      billing, writer at billing/.env:1: ready
+        host 1, 10.0.0.5:5432: the old primary, then the new primary (remembered for 5s)
+      api, writer at api/.env:1: ready
+        host 1, db:5432: the old primary, then the new primary (remembered for 5s)
+      worker, writer at worker/.env:1: needs a restart
+        host 1, db:5432: the old primary, then the new primary (remembered for 5s)
+        The service doesn't reconnect by itself.
+
+    Required edits
+      none
+
+    Restart order
+      1. worker at 35s, after api
+
+    Keep the old primary stopped until every service is back, which is expected by 45s.
+    """)
+}
+
+test "it still holds on to a name, even one that moves to a floating address" with scenarios {
+  aliases = [
+    alias_json("10.0.0.5", "pg-a", "pg-b", 50),
+    alias_json("db", "pg-a", "pg-b", 10),
+    alias_json("shop-db", "pg-a", "10.0.0.5", 10),
+  ]
+
+  both_kinds = [writer("10.0.0.5/shop"), reader("db/shop")]
+  source = switch_json("pg", aliases, [
+    service_json("api", both_kinds, cache: "30"),
+    service_json("auth", both_kinds, cache: "60"),
+    service_json("billing", [writer("shop-db/shop")], forever, restart_seconds: 45),
+  ])
+
+  expect_report(source, 0, """
+    Switching from pg-a:5432 to pg-b:5432
+    Times count from when the old primary stops. The standby is promoted and the aliases change at 30s.
+
+    Services
+      SERVICE  PREDICTION       INTERRUPTION
+      api      ready            up to 1m20s
+      auth     ready            up to 1m40s
+      billing  needs a restart  up to 2m5s
+
+    Connections
+      api, writer at api/.env:1: ready
+        host 1, 10.0.0.5:5432: the old primary, then the new primary (remembered for 50s)
+      api, reader at api/.env:2: ready
+        host 1, db:5432: the old primary, then the new primary (remembered for 10s)
+      auth, writer at auth/.env:1: ready
+        host 1, 10.0.0.5:5432: the old primary, then the new primary (remembered for 50s)
+      auth, reader at auth/.env:2: ready
+        host 1, db:5432: the old primary, then the new primary (remembered for 10s)
+      billing, writer at billing/.env:1: needs a restart
+        host 1, shop-db:5432: the old primary, then the new primary (remembered for 50s)
+        The service keeps an alias's old answer forever.
+
+    Required edits
+      none
+
+    Restart order
+      1. billing at 1m20s
+
+    Keep the old primary stopped until every service is back, which is expected by 2m5s.
     """)
 }
