@@ -11,7 +11,7 @@ type Name = top | middle | low | old_db | new_db | metrics | stranger
 type Seconds = Int where 0 <= it <= 6
 type Pick = Int where 0 <= it <= 11
 
-data AliasDraft { before: Pick, after: Pick, also_after: Pick?, ttl: Seconds }
+data AliasDraft { before: Pick, after: Pick, also_after: Pick?, ttl: Seconds, is_floating: Bool }
 data StringDraft { is_writer: Bool, first: Name, second: Name?, host_option: Name?, quirk: Pick }
 
 fn StringDraft.wants_standby(self) -> Bool { @quirk == 5 }
@@ -90,17 +90,22 @@ fn World.needs(self, service: Int) -> List<Int> {
 
 fn range_of(size: Int) -> List<Int> { List.filled_by(size, at => at) }
 
-fn quoted(names: [Name]) -> Text { json.encode(names.map(name => "{name}")) }
+fn World.spelling(self, name: Name) -> Text {
+  if @aliases.get(Int(name))?.is_floating == true { "10.0.0.{Int(name)}" } else { "{name}" }
+}
+
+fn World.quoted(self, names: [Name]) -> Text { json.encode(names.map(name => @spelling(name))) }
 
 // The password goes before the @, unless `option` names an option for it.
-fn StringDraft.json(self, password: Str, option: Str?) -> Text {
+fn StringDraft.json(self, world: World, password: Str, option: Str?) -> Text {
   user = if option is none { "app:{password}@" } else { "" }
-  var url = "postgres://{user}{@in_url().map(name => "{name}:5432").join(",")}/shop"
+  hosts = @in_url().map(name => "{world.spelling(name)}:5432")
+  var url = "postgres://{user}{hosts.join(",")}/shop"
   var options = List<Text>()
   if option is some(name) { options.push("{name}={password}") }
 
   // One port then serves the option's host, however many the URL has.
-  if @host_option is some(name) { options.push("host={name}&port=5432") }
+  if @host_option is some(name) { options.push("host={world.spelling(name)}&port=5432") }
   if @wants_standby() { options.push("target_session_attrs=standby") }
   if @uses_socket() { options.push("localSocket=/run/db") }
   if not options.is_empty() { url += "?{options.join("&")}" }
@@ -113,8 +118,8 @@ fn World.json(self, password: Str, option: Str? = none) -> Text {
   aliases = range_of(3).map(at => {
     name = Name.all[at]
     """
-      \{"name": "{name}", "ttl_seconds": {@aliases[at].ttl},
-       "before": {quoted(@answers(name, false))}, "after": {quoted(@answers(name, true))}}
+      \{"name": "{@spelling(name)}", "ttl_seconds": {@aliases[at].ttl},
+       "before": {@quoted(@answers(name, false))}, "after": {@quoted(@answers(name, true))}}
       """
   })
 
@@ -125,7 +130,7 @@ fn World.json(self, password: Str, option: Str? = none) -> Text {
       \{"name": "s{at}", "depends_on": {json.encode(@needs(at).map(needed => "s{needed}"))},
        "restart_seconds": {draft.restart}, "reconnects": {draft.reconnects},
        "dns_cache_seconds": {cache},
-       "connections": [{draft.used().map(string => string.json(password, option)).join(",")}]}
+       "connections": [{draft.used().map(string => string.json(self, password, option)).join(",")}]}
       """
   })
 
@@ -190,7 +195,8 @@ fn World.edited(self, socket_replacement: Name) -> World {
           )
           :unparsed(_) => StringDraft { ..string.with_only(socket_replacement), quirk: 0 }
           :wrong_hosts(wrong) => string.with_only(
-            Name.from_name(wrong.replacement.host.name) else panic("it's one of the names")
+            Name.all.first_where(name => @spelling(name) == wrong.replacement.host.name)
+              else panic("it's one of the names")
           )
         }
       }
@@ -230,6 +236,81 @@ test "no service is given an old answer once it has restarted or is said to be b
       }
     }
   }
+}
+
+// The aliases that change, among those that the names lead through after the switch.
+fn World.changing(self, names: [Name]) -> List<AliasDraft> {
+  var found = List<AliasDraft>()
+  for name in names {
+    alias = @aliases.get(Int(name)) else continue
+    if @answers(name, false) != @answers(name, true) { found.push(alias) }
+    found += @changing(@answers(name, true))
+  }
+
+  found
+}
+
+// Every machine that a mix of old and new answers may give, whatever their TTLs.
+fn World.mixed_lookup(self, name: Name) -> List<Name> {
+  answers = @answers(name, false) + @answers(name, true)
+  if answers.is_empty() { [name] } else { answers.flat_map(answer => @mixed_lookup(answer)) }
+}
+
+fn World.strands(self, string: StringDraft) -> Bool {
+  string.named().any(name => @mixed_lookup(name).any(machine => {
+    machine is not :old_db | :new_db and not @lookup(name, long_after).has(machine)
+  }))
+}
+
+fn World.stays_connected(self, string: StringDraft) -> Bool {
+  @changing(string.named()).is_empty() and @ends(string.named(), -1) == Set.of([Name.new_db])
+}
+
+fn World.must_restart(self, service: ServiceDraft, string: StringDraft) -> Bool {
+  @strands(string)
+    or not (service.reconnects or @stays_connected(string))
+    or (service.cache is none and @changing(string.named()).any(alias => not alias.is_floating))
+}
+
+// When a service that isn't restarted has all its connections back.
+fn World.reconnected_at(self, service: ServiceDraft) -> Int {
+  is_interrupted = service.used().any(string => {
+    not @is_elsewhere(string) and (string.is_writer or not @stays_connected(string))
+  })
+
+  var latest: Int = if is_interrupted { @promotion } else { 0 }
+  for alias in @changing(service.used().flat_map(string => string.named())) {
+    expires_at = @promotion + alias.ttl
+    if is_interrupted or alias.is_floating { latest = max(latest, expires_at) }
+    if not alias.is_floating and service.cache is some(cached) {
+      latest = max(latest, expires_at + cached)
+    }
+  }
+
+  latest
+}
+
+fn World.expect_no_needless_delay(self) {
+  predicted = @plan()
+  for at, draft in @services {
+    outcome = predicted.outcomes["s{at}"]
+    for index, string in draft.used() {
+      if not @works(string, long_after) { continue }
+      expect outcome.findings[index].verdict
+        == if @must_restart(draft, string) { :needs_restart } else { :ready }
+    }
+
+    if outcome.restart_at is none {
+      needed_at = @needs(at).map(needed => predicted.outcomes["s{needed}"].back_at).max() else 0
+      expect outcome.back_at == max(@reconnected_at(draft), needed_at)
+    }
+  }
+}
+
+// Many more services get by without a restart once the edits are made.
+test "a service restarts or waits just as much as the rules ask" (world: World) {
+  world.expect_no_needless_delay()
+  world.edited(:new_db).expect_no_needless_delay()
 }
 
 fn World.depends(self, service: Int, other: Int) -> Bool {
