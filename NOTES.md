@@ -2,7 +2,7 @@
 
 ## Open questions
 - **Is a host overridden if the option lists it again?** We say no, since it's still dialed. So a reader at `old/shop?host=old,new` is ready, with the stale-data warning, though a driver that ignores the option only dials the old primary.
-- **Is a needless restart acceptable?** We ask for one in two such cases: a service that keeps answers forever and dials a floating IP address, which it never looks up, and a reader that doesn't reconnect and lists only the standby and another database.
+- **Is a needless restart acceptable?** We ask for one of a reader that doesn't reconnect and lists only the standby and another database.
 - **What if an alias moves from one of the other databases to another?** We say "unaffected", and plan no restart, though an open connection or an answer that's kept forever stays on the first.
 
 ## Rules that must always hold
@@ -11,7 +11,9 @@
 3. No service is restarted while it could still be given an alias's old answer.
 4. A password is never printed.
 5. A string that can't be parsed is identified only by its location, and is never called ready.
-6. The interruption that's printed allows for every remembered answer, and for every service that's depended on.
+6. The interruption that's printed allows for every answer that's really remembered, and for every service that's depended on.
+7. No connection is called ready while it has an overridden host that can't reach the new primary.
+8. A service that keeps answers forever is never called ready if it looks up a name that leads to the old primary today and whose own answer changes, even to a floating address.
 
 ## Other rules
 - A remembered answer doesn't count as falling back. A writer is judged by where it goes once the old answers have expired.
@@ -29,8 +31,9 @@
 - A connection that only accepts a standby (`target_session_attrs=standby` or `read-only`, `targetServerType=secondary` or `slave`) stays behind, unless it's for the other databases.
 - Only the old primary closes its connections. So a service needs a restart if its alias moves to the new primary from another database or an unknown server, or if a mix of old and new answers could lead to one, however short their TTLs.
 - A connection that was on the standby all along needs no restart. A reader there isn't interrupted.
-- TTLs along a chain of aliases overlap, so the longest one that changes counts. A service's own cache is added to that.
-- A connection to another database is "unaffected" even if its aliases change, but their old answers count toward its service's times. A service that keeps answers forever isn't restarted or interrupted for that, and stays on the database that it had.
+- A service's own cache, finite or forever, applies only to changing aliases whose names aren't IP addresses. A floating address counts as it would with a cache of 0, also when a name leads to it. A changing name counts even if it's reached through a floating address.
+- TTLs overlap, and don't add up. After the promotion, a restart waits for the longest one that changes. Without a restart, a service waits for the longer of its floating addresses' longest TTL, and its names' longest TTL plus its cache.
+- A connection to another database is "unaffected" even if its aliases change, but their old answers count toward its service's times. A service that keeps answers forever isn't restarted or interrupted for such a name, and stays on the database that it had. It does wait for a floating address.
 - A service with an unparsed string is timed by the slowest alias that changes, since it may turn out to use any.
 - The suggested host is the string's first that leads only to the new primary, or else the new primary itself.
 - Every machine that a primary's name leads to is taken to be that one server, so it mustn't be the name of a pool.

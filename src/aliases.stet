@@ -28,19 +28,53 @@ pub fn Alias.is_changed(self) -> Bool {
   not (@before.all(host => @after.has(host)) and @after.all(host => @before.has(host)))
 }
 
-fn Alias.changed_ttl(self) -> u32? {
-  if @is_changed() { @ttl_seconds } else { none }
+// A service never looks a floating address up, so its own cache only holds on to names.
+pub type Kind = named | floating
+
+fn kind_of(alias: Host) -> Kind {
+  if alias.is_address() { :floating } else { :named }
+}
+
+// The longest TTL of each kind, among some aliases that change. It's none if none of that kind
+// does.
+pub data Staleness { named: u32? = none, floating: u32? = none }
+
+pub spec fn Staleness.of(self, kind: Kind) -> u32? {
+  if kind == :named { @named } else { @floating }
+}
+
+pub fn Staleness.longest(self) -> u32? {
+  named = @named else return @floating
+  max(named, @floating else named)
+}
+
+pub fn Staleness.combine(parts: [Staleness]) -> Staleness {
+  Staleness {
+    named: parts.filter_map(each => each.named).max(),
+    floating: parts.filter_map(each => each.floating).max(),
+  }
+}
+
+fn staleness_among(by_name: Map<Host, Alias>, names: [Host]) -> Staleness {
+  Staleness.combine(names.filter_map(name => {
+    alias = try by_name.get(name)
+    if not alias.is_changed() { return none }
+    match kind_of(name) {
+      :named => Staleness { named: alias.ttl_seconds }
+      :floating => Staleness { floating: alias.ttl_seconds }
+    }
+  }))
 }
 
 pub type Aliases {
   pub readonly by_name: Map<Host, Alias>,
 
-  // The longest TTL of any alias that changes.
-  pub readonly longest_stale_seconds: u32?,
+  // That of all the aliases together.
+  pub readonly worst_staleness: Staleness,
 }
-  claim every _, alias in @by_name {
+  claim every name, alias in @by_name {
     if alias.is_changed() {
-      @longest_stale_seconds is some(seconds) and seconds >= alias.ttl_seconds
+      @worst_staleness.of(kind_of(name)) is some(seconds) and seconds >= alias.ttl_seconds
     }
   }
 
@@ -48,9 +82,8 @@ pub type Aliases {
 pub data AliasLoop { phase: Phase, hosts: List<Host> }
 
 pub fn Aliases.new(take by_name: Map<Host, Alias>) -> Aliases {
-  changed_ttls = by_name.filter_map((_, alias) => alias.changed_ttl())
-  aliases = Aliases { by_name, longest_stale_seconds: changed_ttls.max() }
-  names = aliases.by_name.keys()
+  names = by_name.keys()
+  aliases = Aliases { worst_staleness: staleness_among(by_name, names), by_name }
 
   // Two aliases may swap places, which is only a loop until their old answers expire.
   for phase in [Phase.before, :after] {
@@ -134,11 +167,11 @@ pub fn Aliases.machines(self, phase: Phase, start: Host) -> List<Host> {
   @follow(phase, start).keys().filter(host => not @by_name.has(host))
 }
 
-// Whether `elapsed` covers the TTL of each changing alias that a lookup of `start` leads through.
-// None covers no TTL, not even 0.
-pub spec fn Aliases.has_settled(self, start: Host, elapsed: Int?) -> Bool {
+// Whether `elapsed` covers the TTL of each changing alias of this kind that a lookup of `start`
+// leads through. None covers no TTL, not even 0.
+pub spec fn Aliases.has_settled(self, kind: Kind, start: Host, elapsed: Int?) -> Bool {
   every name, alias in @by_name {
-    if @leads_to(:after, start, name) and alias.is_changed() {
+    if kind_of(name) == kind and @leads_to(:after, start, name) and alias.is_changed() {
       elapsed is some(seconds) and seconds >= alias.ttl_seconds
     }
   }
@@ -157,7 +190,7 @@ spec fn Aliases.leads_meanwhile(self, elapsed: Int, start: Host, end: Host, step
 
 // Once a lookup has settled, no mix of old and new answers takes it off the new route.
 pub proof fn Aliases.settled_lookup_cannot_stray(self, elapsed: Int, start: Host, steps: Int) {
-  require @has_settled(start, elapsed)
+  require @has_settled(:named, start, elapsed), @has_settled(:floating, start, elapsed)
   claim every end: Host {
     if @leads_meanwhile(elapsed, start, end, steps) { @leads_to(:after, start, end) }
   }
@@ -176,23 +209,22 @@ pub proof fn Aliases.settled_lookup_cannot_stray(self, elapsed: Int, start: Host
   }
 }
 
-// Returns how long after the aliases change a lookup of `start` may still be given an old answer,
-// or none if it never is.
+// Returns how long after the aliases change a lookup of `start` may still be given an old answer.
 //
 // Each alias is cached by itself, so their times overlap and don't add up. Only the new route
 // matters: a lookup leaves it at the first old answer that it's given.
-pub fn Aliases.stale_seconds(self, start: Host) -> u32? {
-  claim every name, alias in @by_name {
-    if @leads_to(:after, start, name) and alias.is_changed() {
-      result is some(seconds) and seconds >= alias.ttl_seconds
+pub fn Aliases.staleness(self, start: Host) -> Staleness {
+  claim every kind: Kind { @has_settled(kind, start, result.of(kind)) }
+  claim every kind: Kind {
+    if result.of(kind) is some(seconds) {
+      any name, alias in @by_name {
+        kind_of(name) == kind
+          and @leads_to(:after, start, name)
+          and alias.is_changed()
+          and alias.ttl_seconds == seconds
+      }
     }
   }
 
-  claim if result is some(seconds) {
-    any name, alias in @by_name {
-      @leads_to(:after, start, name) and alias.is_changed() and alias.ttl_seconds == seconds
-    }
-  }
-
-  @follow(:after, start).keys().filter_map(name => (try @by_name.get(name)).changed_ttl()).max()
+  staleness_among(@by_name, @follow(:after, start).keys())
 }

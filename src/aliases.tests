@@ -10,17 +10,23 @@ test "a chain is followed to its machines, before and after" {
 test "only the aliases that change can give an old answer" {
   aliases =
     aliases_of([("db", "main", "main", 900), ("main", "a", "b", 30), ("both", "a b", "b a", 5)])
-  expect aliases.stale_seconds(host("db")) == 30
-  expect aliases.stale_seconds(host(each("both", "a"))) is none
+  expect aliases.staleness(host("db")).longest() == 30
+  expect aliases.staleness(host(each("both", "a"))).longest() is none
 }
 
 test "the slowest alias on the new route sets the time" {
   aliases = aliases_of([("db", "x", "y", 30), ("x", "a", "b", 900), ("y", "a", "b", 60)])
-  expect aliases.stale_seconds(host("db")) == 60
+  expect aliases.staleness(host("db")).longest() == 60
 }
 
 test "an alias with no TTL still changes" {
-  expect aliases_of([("db", "a", "b", 0)]).stale_seconds(host("db")) == 0
+  expect aliases_of([("db", "a", "b", 0)]).staleness(host("db")).longest() == 0
+}
+
+test "names and floating addresses are timed apart" {
+  aliases = aliases_of([("db", "a", "fd00::5", 30), ("fd00::5", "a", "b", 60)])
+  expect aliases.staleness(host("db")) == Staleness { named: 30, floating: 60 }
+  expect aliases.staleness(host("fd00::5")) == Staleness { floating: 60 }
 }
 
 test "a loop is refused, though two aliases may swap places" {

@@ -36,12 +36,17 @@ pub fn sample_switch() -> Switch {
     ("from_metrics", "metrics", "new", 10),
     ("from_proxy", "proxy", "new", 10),
     ("via_spare", "spare", "new", 50),
+
+    // Floating addresses.
+    ("10.0.0.5", "old", "new", 25),
+    ("10.0.0.6", "metrics", "new", 25),
+    ("10.0.0.7", "metrics", "archive", 25),
   ])
 
   databases = Databases {
     old_primary: endpoint("old:5432"),
     new_primary: endpoint("new:5432"),
-    others: [endpoint("metrics:5432")],
+    others: [endpoint("metrics:5432"), endpoint("archive:5432")],
   }
 
   Switch.new(databases, aliases)

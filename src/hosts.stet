@@ -26,6 +26,8 @@ pub Host is Shown, FromText {
   }
 }
 
+pub fn Host.is_address(self) -> Bool { addr.parse(@name) is not none }
+
 pub Endpoint is Shown, FromText {
   misfit = "must be HOST:PORT"
 

@@ -7,6 +7,12 @@ test "a host has one spelling" {
   expect spelling("::ffff:10.0.1.10") == "10.0.1.10"
 }
 
+test "a host is an IP address however that's spelled, unless it has leading zeros" {
+  expect Host.read(each("10.0.0.5", "10.0.0.5.", "FD00::5", "::ffff:10.0.0.5"))?.is_address()
+    == true
+  expect Host.read(each("db", "10.0.0.5.internal", "10.0.0.05"))?.is_address() == false
+}
+
 test "other text isn't a host" {
   expect Host.read(each("", ".", "a..b", "a,b", "db:5432", "/run/postgresql", "me@db", "dé"))
     is none

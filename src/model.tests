@@ -40,13 +40,15 @@ fn World.answers(self, name: Name, is_after: Bool) -> List<Name> {
   names
 }
 
-// Every machine that a lookup may give, this long after the aliases changed.
-fn World.lookup(self, name: Name, elapsed: Int) -> Set<Name> {
+// Every machine that a lookup may give, this long after the aliases changed. The answer for a
+// name may have been given `cached` seconds earlier.
+fn World.lookup(self, name: Name, elapsed: Int, cached: Int = 0) -> Set<Name> {
   draft = @aliases.get(Int(name)) else return Set.of([name])
+  given_at = if draft.is_floating { elapsed } else { elapsed - cached }
   var answers = List<Name>()
-  if elapsed >= 0 { answers += @answers(name, true) }
-  if elapsed < draft.ttl { answers += @answers(name, false) }
-  Set.of(answers.flat_map(answer => @lookup(answer, elapsed).keys()))
+  if given_at >= 0 { answers += @answers(name, true) }
+  if given_at < draft.ttl { answers += @answers(name, false) }
+  Set.of(answers.flat_map(answer => @lookup(answer, elapsed, cached).keys()))
 }
 
 const long_after = 1000
@@ -222,16 +224,21 @@ test "no service is given an old answer once it has restarted or is said to be b
         in_the_end = world.lookup(name, long_after)
         if range_of(8).all(second => world.lookup(name, second - 1) == in_the_end) { continue }
 
-        // This is the earliest lookup whose answer the service may still hold.
-        looked_up_at = outcome.restart_at else {
-          // It never looks another database up again, and stays where it was.
-          if world.is_elsewhere(string) and draft.cache is none { continue }
+        var cached = 0
+        if outcome.restart_at is none {
+          // It never looks another database's name up again, and stays where it was.
+          if draft.cache is none and world.changing([name]).any(alias => not alias.is_floating) {
+            expect world.is_elsewhere(string)
+            continue
+          }
+
           expect draft.reconnects or world.is_elsewhere(string)
-          outcome.back_at - (draft.cache else panic("it would keep the old answer"))
+          cached = draft.cache else 0
         }
 
+        elapsed = (outcome.restart_at else outcome.back_at) - world.promotion
         for later in 0..8 {
-          expect world.lookup(name, looked_up_at + later - world.promotion) == in_the_end
+          expect world.lookup(name, elapsed + later, cached) == in_the_end
         }
       }
     }

@@ -1,6 +1,7 @@
 // Gives each service its verdict, and works out when it restarts and when it's back.
 //
 // Times are in seconds from the moment when the old primary is stopped.
+import ./aliases { Kind, Staleness }
 import ./inventory { Inventory, Label, Service }
 import ./switch { Databases }
 import ./verdicts {
@@ -101,19 +102,30 @@ spec fn is_fair_verdict(inventory: Inventory, service: Service, outcome: Outcome
 }
 
 // When it makes the first lookup that it's counted on to get right, from when the aliases change.
-spec fn first_trusted_lookup(inventory: Inventory, service: Service, outcome: Outcome) -> Int? {
+spec fn first_trusted_lookup(
+  inventory: Inventory,
+  service: Service,
+  outcome: Outcome,
+  kind: Kind,
+) -> Int? {
   if outcome.restart_at is some(start) { return start - inventory.promotion_seconds }
+  if kind == :floating { return outcome.back_at - inventory.promotion_seconds }
   :seconds(cached) = service.dns_cache else return none
   outcome.back_at - cached - inventory.promotion_seconds
 }
 
 // The exception is a service that isn't restarted, and holds on to another database's answer
 // forever.
-spec fn waits_for_new_answers(inventory: Inventory, service: Service, outcome: Outcome) -> Bool {
-  elapsed = first_trusted_lookup(inventory, service, outcome)
+spec fn waits_for_new_answers(
+  inventory: Inventory,
+  service: Service,
+  outcome: Outcome,
+  kind: Kind,
+) -> Bool {
+  elapsed = first_trusted_lookup(inventory, service, outcome, kind)
   outcome.findings.size == service.connections.size
     and every at, connection in service.connections {
-      outlasts_old_answers(inventory.switch, connection, outcome.findings[at], elapsed)
+      outlasts_old_answers(inventory.switch, connection, outcome.findings[at], kind, elapsed)
         or (elapsed is none and is_for_other_databases(inventory.switch, connection))
     }
 }
@@ -149,7 +161,8 @@ pub fn make(inventory: Inventory) -> Plan {
   claim every service in inventory.services {
     result.outcomes.get(service.name) is some(outcome)
       and is_fair_verdict(inventory, service, outcome)
-      and waits_for_new_answers(inventory, service, outcome)
+      and waits_for_new_answers(inventory, service, outcome, :named)
+      and waits_for_new_answers(inventory, service, outcome, :floating)
       and waits_for_promotion(inventory, service, outcome)
       and restarts_if_it_must(inventory, service, outcome)
       and every finding in outcome.findings {
@@ -204,7 +217,8 @@ fn outcome_of(inventory: Inventory, service: Service, earlier: Map<Label, Outcom
 
   claim result.rank == earlier.size
   claim is_fair_verdict(inventory, service, result)
-  claim waits_for_new_answers(inventory, service, result)
+  claim waits_for_new_answers(inventory, service, result, :named)
+  claim waits_for_new_answers(inventory, service, result, :floating)
   claim waits_for_promotion(inventory, service, result)
   claim restarts_if_it_must(inventory, service, result)
   claim every finding in result.findings { holds_only_known_addresses(inventory.switch, finding) }
@@ -222,11 +236,12 @@ fn outcome_of(inventory: Inventory, service: Service, earlier: Map<Label, Outcom
   findings =
     service.connections.map(connection => verdicts.judge(inventory.switch, service, connection))
   verdict = worst_verdict(findings)
-  stale_seconds = findings.filter_map(finding => finding.stale_seconds).max()
+  staleness = Staleness.combine(findings.map(finding => finding.staleness))
+  promoted_at = Int(inventory.promotion_seconds)
 
   // From this time on, a lookup is only given new answers. A service that restarted any sooner
   // could be given an old one, and keep it.
-  settled_at = Int(inventory.promotion_seconds) + (stale_seconds else 0)
+  settled_at = promoted_at + (staleness.longest() else 0)
   if verdict.takes_restart {
     start = max(settled_at, dependencies_back_at)
     return Outcome {
@@ -241,10 +256,11 @@ fn outcome_of(inventory: Inventory, service: Service, earlier: Map<Label, Outcom
 
   var reconnected_at = 0
   if findings.any(finding => finding.is_interrupted) { reconnected_at = settled_at }
+  if staleness.floating is some(ttl) { reconnected_at = max(reconnected_at, promoted_at + ttl) }
 
   // A service that keeps an old answer forever only gets here if that leads to another database.
-  if stale_seconds is not none and service.dns_cache is :seconds(cached) {
-    reconnected_at = settled_at + cached
+  if staleness.named is some(ttl) and service.dns_cache is :seconds(cached) {
+    reconnected_at = max(reconnected_at, promoted_at + ttl + cached)
   }
 
   Outcome {

@@ -48,6 +48,12 @@ test "the old answers on the way to another database count too" {
   expect timing(Service { ..writer("a", "stats"), dns_cache: :forever }) == (none, 0)
 }
 
+test "a floating address counts as it would with no cache, wherever it leads" {
+  dns_cache = each(inventory.DnsCache.forever, :seconds(0), :seconds(15))
+  expect timing(Service { ..writer("a", each("10.0.0.5", "10.0.0.7")), dns_cache }) == (none, 55)
+  expect timing(Service { ..writer("a", each("10.0.0.6", "10.0.0.5,old")), dns_cache }) == (55, 65)
+}
+
 test "a service takes the worst of its connections' verdicts" {
   both = service("a", [
     connection(:writer, "db"),

@@ -82,7 +82,7 @@ fn route_text(route: Route) -> Text {
     route.endpoint else return ": its address or port isn't one of the inventory's databases"
   var text = ", {endpoint}: {either(route.before)}"
   if route.after != route.before { text += ", then {either(route.after)}" }
-  if route.stale_seconds is some(seconds) { text += " (remembered for {duration(seconds)})" }
+  if route.staleness.longest() is some(seconds) { text += " (remembered for {duration(seconds)})" }
   text
 }
 

@@ -1,5 +1,5 @@
 // The switch itself: which database an address leads to before it, and which one after.
-import ./aliases { Aliases, Phase }
+import ./aliases { Aliases, Phase, Staleness }
 import ./hosts { Endpoint }
 
 pub table Server | title: Str {
@@ -111,8 +111,8 @@ pub data Route {
   before: List<Server>,
   after: List<Server>,
 
-  // How long an old answer may be given, or none if no alias on the way changes.
-  stale_seconds: u32?,
+  // How long an old answer may be given.
+  staleness: Staleness,
 
   // Whether a connection can be left open to a server that the address no longer leads to.
   can_strand: Bool,
@@ -198,7 +198,7 @@ pub fn Switch.route(self, endpoint: Endpoint) -> Route {
   claim result.before.has(:old_primary) == @led_to_old_primary(endpoint)
   claim result.after.has(:new_primary) == @can_reach_new_primary(endpoint)
   claim if result.ends_only_at(:other) { @only_reaches_others(endpoint) }
-  claim result.stale_seconds == @aliases.stale_seconds(endpoint.host)
+  claim result.staleness == @aliases.staleness(endpoint.host)
   claim result.ends_only_at(:new_primary) == @only_reaches_new_primary(endpoint)
   claim every server: Server {
     if server != :unknown {
@@ -215,7 +215,7 @@ pub fn Switch.route(self, endpoint: Endpoint) -> Route {
     endpoint: if is_known { endpoint } else { none },
     before,
     after,
-    stale_seconds: @aliases.stale_seconds(endpoint.host),
+    staleness: @aliases.staleness(endpoint.host),
     can_strand: @can_strand(endpoint),
   }
 }

@@ -17,7 +17,7 @@ test "an alias that moves leads to the old primary and then the new" {
     endpoint: endpoint("db:5432"),
     before: [:old_primary],
     after: [:new_primary],
-    stale_seconds: 60,
+    staleness: Staleness { named: 60 },
     can_strand: false,
   }
 }

@@ -1,4 +1,5 @@
 // Predicts what one connection does when the databases are switched, and what to edit.
+import ./aliases { Kind, Staleness }
 import ./hosts { Endpoint, Host }
 import ./inventory { Connection, Role, Service }
 import ./switch { Route, Server, Switch, can_end_at }
@@ -49,8 +50,8 @@ pub data Finding {
   restart_reason: RestartReason? = none,
   is_interrupted: Bool = true,
 
-  // How long it may be given an old answer, once any edits are made. It's none if it never is.
-  stale_seconds: u32? = none,
+  // How long it may be given an old answer, once any edits are made.
+  staleness: Staleness = Staleness {},
 }
 
 // Whether one of its hosts leads to the old primary, and no edit replaces that host.
@@ -97,10 +98,11 @@ pub spec fn outlasts_old_answers(
   switch: Switch,
   connection: Connection,
   finding: Finding,
+  kind: Kind,
   seconds: Int?,
 ) -> Bool {
   every host: Host {
-    if will_look_up(connection, finding, host) { switch.aliases.has_settled(host, seconds) }
+    if will_look_up(connection, finding, host) { switch.aliases.has_settled(kind, host, seconds) }
   }
 }
 
@@ -177,10 +179,11 @@ pub fn judge(switch: Switch, service: Service, connection: Connection) -> Findin
   claim if result.verdict == :ready { has_way_to_new_primary(switch, connection) }
   claim if result.verdict == :ready { cannot_be_stranded(switch, connection) }
   claim if result.verdict == :unaffected { is_for_other_databases(switch, connection) }
-  claim outlasts_old_answers(switch, connection, result, result.stale_seconds)
+  claim outlasts_old_answers(switch, connection, result, :named, result.staleness.named)
+  claim outlasts_old_answers(switch, connection, result, :floating, result.staleness.floating)
   claim result.faults.is_empty() == (result.verdict is :unaffected | :ready | :needs_restart)
   claim if result.verdict == :ready and service.dns_cache == :forever {
-    result.stale_seconds is none
+    result.staleness.named is none
   }
 
   claim if connection.role == :writer and result.verdict != :unaffected { result.is_interrupted }
@@ -194,7 +197,7 @@ pub fn judge(switch: Switch, service: Service, connection: Connection) -> Findin
       role: connection.role,
       verdict: :unknown,
       faults: [:unparsed(problem)],
-      stale_seconds: switch.aliases.longest_stale_seconds,
+      staleness: switch.aliases.worst_staleness,
     }
   }
 
@@ -207,7 +210,7 @@ pub fn judge(switch: Switch, service: Service, connection: Connection) -> Findin
       role: connection.role,
       verdict: :unknown,
       faults: [:unparsed(problem)],
-      stale_seconds: switch.aliases.longest_stale_seconds,
+      staleness: switch.aliases.worst_staleness,
     }
   }
 }
@@ -233,10 +236,11 @@ fn judge_target(
   claim if result.verdict == :ready { has_way_to_new_primary(switch, connection) }
   claim if result.verdict == :ready { cannot_be_stranded(switch, connection) }
   claim if result.verdict == :unaffected { is_for_other_databases(switch, connection) }
-  claim outlasts_old_answers(switch, connection, result, result.stale_seconds)
+  claim outlasts_old_answers(switch, connection, result, :named, result.staleness.named)
+  claim outlasts_old_answers(switch, connection, result, :floating, result.staleness.floating)
   claim result.faults.is_empty() == (result.verdict is :unaffected | :ready | :needs_restart)
   claim if result.verdict == :ready and service.dns_cache == :forever {
-    result.stale_seconds is none
+    result.staleness.named is none
   }
 
   claim if connection.role == :writer and result.verdict != :unaffected { result.is_interrupted }
@@ -261,7 +265,7 @@ fn judge_target(
     routes,
     overridden,
     verdict: :ready,
-    stale_seconds: all_routes.filter_map(route => route.stale_seconds).max(),
+    staleness: Staleness.combine(all_routes.map(route => route.staleness)),
   }
 
   if all_routes.all(route => route.stays_at(:other)) {
@@ -284,7 +288,7 @@ fn judge_target(
       has_override: target.has_override,
     }))
 
-    finding.stale_seconds = switch.aliases.stale_seconds(replacement.host)
+    finding.staleness = switch.aliases.staleness(replacement.host)
   }
 
   if target.refuses_primary {
@@ -299,11 +303,11 @@ fn judge_target(
   }
 
   // The standby's sessions outlive its promotion, so only a writer has anything to wait for.
-  if all_routes.all(route => route.stays_at(:new_primary)) and finding.stale_seconds is none {
+  if all_routes.all(route => route.stays_at(:new_primary)) and finding.staleness.longest() is none {
     return Finding { ..finding, is_interrupted: connection.role == :writer }
   }
 
-  finding.restart_reason = restart_reason(service, finding.stale_seconds)
+  finding.restart_reason = restart_reason(service, finding.staleness)
   if finding.restart_reason is not none { finding.verdict = :needs_restart }
   finding
 }
@@ -353,7 +357,7 @@ fn replacement_for(switch: Switch, routes: [Route]) -> Endpoint {
     else switch.databases.new_primary
 }
 
-fn restart_reason(service: Service, stale_seconds: u32?) -> RestartReason? {
+fn restart_reason(service: Service, staleness: Staleness) -> RestartReason? {
   if not service.reconnects { return :never_reconnects }
-  if stale_seconds is not none and service.dns_cache == :forever { :keeps_answers } else { none }
+  if staleness.named is not none and service.dns_cache == :forever { :keeps_answers } else { none }
 }

@@ -69,7 +69,7 @@ test "one that also leads to an unknown server is in doubt, unless it leads to a
 
 test "a string that can't be parsed is timed by the slowest alias that changes" {
   expect outcome(each(Role.all), "x@db") == "unknown, unescaped"
-  expect finding_for(:writer, "x@quick").stale_seconds == 60
+  expect finding_for(:writer, "x@quick").staleness.longest() == 60
 }
 
 test "a service that doesn't reconnect needs a restart, unless it was on the standby all along" {
@@ -88,7 +88,14 @@ test "a service that keeps answers forever needs a restart if one changes" {
 }
 
 test "a connection to a server that isn't stopped only leaves it at a restart" {
-  address = each("from_metrics", "from_proxy", "via_spare", "db,from_metrics", "from_proxy?host=db")
+  address = each(
+    "from_metrics",
+    "10.0.0.6",
+    "from_proxy",
+    "via_spare",
+    "db,from_metrics",
+    "from_proxy?host=db",
+  )
   expect outcome(each(Role.all), address) == "needs_restart"
 }
 
