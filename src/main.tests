@@ -425,3 +425,43 @@ test "it still holds on to a name, even one that moves to a floating address" wi
     Keep the old primary stopped until every service is back, which is expected by 2m5s.
     """)
 }
+
+test "a reader that nothing disconnects is ready, and isn't interrupted" with scenarios {
+  services = [
+    service_json("exports", [reader("pg-b,replica/shop")], reconnects: false),
+    service_json("reports", [reader("replica,pg-b/shop")]),
+    service_json("search", [reader("pg-b,mystery/shop")], reconnects: false),
+  ]
+
+  source = switch_json("pg", [], services, others: ["replica:5432"])
+  expect_report(source, 0, """
+    Switching from pg-a:5432 to pg-b:5432
+    Times count from when the old primary stops. The standby is promoted and the aliases change at 30s.
+
+    Services
+      SERVICE  PREDICTION       INTERRUPTION
+      exports  ready            none
+      reports  ready            none
+      search   needs a restart  up to 40s
+
+    Connections
+      exports, reader at exports/.env:1: ready
+        host 1, pg-b:5432: the new primary
+        host 2, replica:5432: another database
+      reports, reader at reports/.env:1: ready
+        host 1, replica:5432: another database
+        host 2, pg-b:5432: the new primary
+      search, reader at search/.env:1: needs a restart
+        host 1, pg-b:5432: the new primary
+        host 2: its address or port isn't one of the inventory's databases
+        The service doesn't reconnect by itself.
+
+    Required edits
+      none
+
+    Restart order
+      1. search at 30s
+
+    Keep the old primary stopped until every service is back, which is expected by 40s.
+    """)
+}
