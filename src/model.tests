@@ -269,8 +269,10 @@ fn World.strands(self, string: StringDraft) -> Bool {
   }))
 }
 
+// The switch closes no connection to the standby or to another database.
 fn World.stays_connected(self, string: StringDraft) -> Bool {
-  @changing(string.named()).is_empty() and @ends(string.named(), -1) == Set.of([Name.new_db])
+  @changing(string.named()).is_empty()
+    and @ends(string.named(), -1).all(machine => machine is :new_db | :metrics)
 }
 
 fn World.must_restart(self, service: ServiceDraft, string: StringDraft) -> Bool {
