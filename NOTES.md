@@ -2,7 +2,6 @@
 
 ## Open questions
 - **Is a host overridden if the option lists it again?** We say no, since it's still dialed. So a reader at `old/shop?host=old,new` is ready, with the stale-data warning, though a driver that ignores the option only dials the old primary.
-- **Is a needless restart acceptable?** We ask for one of a reader that doesn't reconnect and lists only the standby and another database.
 - **What if an alias moves from one of the other databases to another?** We say "unaffected", and plan no restart, though an open connection or an answer that's kept forever stays on the first.
 
 ## Rules that must always hold
@@ -30,7 +29,7 @@
 - A string that leads to another database and an unknown server, but to neither primary, is "unknown".
 - A connection that only accepts a standby (`target_session_attrs=standby` or `read-only`, `targetServerType=secondary` or `slave`) stays behind, unless it's for the other databases.
 - Only the old primary closes its connections. So a service needs a restart if its alias moves to the new primary from another database or an unknown server, or if a mix of old and new answers could lead to one, however short their TTLs.
-- A connection that was on the standby all along needs no restart. A reader there isn't interrupted.
+- A connection that needs no edit, and whose hosts all lead only to the standby or the other databases, through no changing alias, needs no restart, whether or not its service reconnects. Such a reader isn't interrupted.
 - A service's own cache, finite or forever, applies only to changing aliases whose names aren't IP addresses. A floating address counts as it would with a cache of 0, also when a name leads to it. A changing name counts even if it's reached through a floating address.
 - TTLs overlap, and don't add up. After the promotion, a restart waits for the longest one that changes. Without a restart, a service waits for the longer of its floating addresses' longest TTL, and its names' longest TTL plus its cache.
 - A connection to another database is "unaffected" even if its aliases change, but their old answers count toward its service's times. A service that keeps answers forever isn't restarted or interrupted for such a name, and stays on the database that it had. It does wait for a floating address.

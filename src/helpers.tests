@@ -27,6 +27,8 @@ pub fn sample_switch() -> Switch {
     ("quick", "old", "new", 0),
     ("legacy", "old", "old", 300),
     ("both", "old", "old new", 20),
+    ("readers", "new metrics", "new metrics", 20),
+    ("more_readers", "new", "new metrics", 0),
 
     // Before and after, stats leads to metrics. But spare's old answer sends it to the old primary.
     ("stats", "metrics", "spare", 5),

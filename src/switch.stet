@@ -251,3 +251,8 @@ pub fn Route.ends_only_at(self, server: Server) -> Bool {
 pub fn Route.stays_at(self, server: Server) -> Bool {
   @before == [server] and @ends_only_at(server)
 }
+
+// Whether no alias on the way changes, and each server that it leads to is known to keep running.
+pub fn Route.is_undisturbed(self) -> Bool {
+  @staleness.longest() is none and @before.all(server => server is :new_primary | :other)
+}

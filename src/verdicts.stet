@@ -303,7 +303,7 @@ fn judge_target(
   }
 
   // The standby's sessions outlive its promotion, so only a writer has anything to wait for.
-  if all_routes.all(route => route.stays_at(:new_primary)) and finding.staleness.longest() is none {
+  if all_routes.all(route => route.is_undisturbed()) {
     return Finding { ..finding, is_interrupted: connection.role == :writer }
   }
 

@@ -81,6 +81,14 @@ test "a service that doesn't reconnect needs a restart, unless it was on the sta
   expect finding_for(:writer, "new", stuck) is Finding { verdict: :ready, is_interrupted: true, .. }
 }
 
+test "nor does a reader that may be on another database, unless an alias changes" {
+  stuck = Service { ..service("app", []), reconnects: false }
+  expect finding_for(:reader, each("new,metrics", "readers", "readers?host=new"), stuck)
+    is Finding { verdict: :ready, is_interrupted: false, .. }
+  expect finding_for(:reader, each("more_readers", "new,stats", "new,proxy"), stuck).restart_reason
+    == :never_reconnects
+}
+
 test "a service that keeps answers forever needs a restart if one changes" {
   jvm = Service { ..service("app", []), dns_cache: :forever }
   expect finding_for(:writer, each("db", "quick"), jvm).restart_reason == :keeps_answers
