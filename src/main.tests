@@ -465,3 +465,40 @@ test "a reader that nothing disconnects is ready, and isn't interrupted" with sc
     Keep the old primary stopped until every service is back, which is expected by 40s.
     """)
 }
+
+test "a connection that's left on one of the other databases is warned" with scenarios {
+  aliases = [alias_json("metrics", "metrics-a", "metrics-b", 5)]
+  services = [
+    service_json("charts", [reader("metrics/shop")]),
+    service_json("stats", [writer("metrics/shop"), reader("metrics-b/shop")], forever),
+  ]
+
+  source = switch_json("pg", aliases, services, others: ["metrics-a:5432", "metrics-b:5432"])
+  expect_report(source, 0, """
+    Switching from pg-a:5432 to pg-b:5432
+    Times count from when the old primary stops. The standby is promoted and the aliases change at 30s.
+
+    Services
+      SERVICE  PREDICTION  INTERRUPTION
+      charts   unaffected  up to 35s
+      stats    unaffected  none
+
+    Connections
+      charts, reader at charts/.env:1: unaffected
+        host 1, metrics:5432: another database (remembered for 5s)
+        It may stay connected to a server that isn't stopped.
+      stats, writer at stats/.env:1: unaffected
+        host 1, metrics:5432: another database (remembered for 5s)
+        It may stay connected to a server that isn't stopped.
+      stats, reader at stats/.env:2: unaffected
+        host 1, metrics-b:5432: another database
+
+    Required edits
+      none
+
+    Restart order
+      none
+
+    Keep the old primary stopped until every service is back, which is expected by 35s.
+    """)
+}
