@@ -7,9 +7,9 @@ import ./plan { Plan }
 import ./report
 
 // An alias only points to the names below it, so there are no loops.
-type Name = top | middle | low | old_db | new_db | metrics | stranger
+type Name = top | middle | low | old_db | new_db | metrics | archive | stranger
 type Seconds = Int where 0 <= it <= 6
-type Pick = Int where 0 <= it <= 11
+type Pick = Int where 0 <= it <= 12
 
 data AliasDraft { before: Pick, after: Pick, also_after: Pick?, ttl: Seconds, is_floating: Bool }
 data StringDraft { is_writer: Bool, first: Name, second: Name?, host_option: Name?, quirk: Pick }
@@ -27,16 +27,29 @@ data ServiceDraft {
   cache: Seconds?,
 }
 
-data World { promotion: Seconds, aliases: [AliasDraft; 3], services: [ServiceDraft; 4] }
+data World {
+  promotion: Seconds,
+  aliases: [AliasDraft; 3],
+  services: [ServiceDraft; 4],
+
+  // If this is an alias, it usually moves between the other databases, and not the primaries.
+  bystander: Name,
+}
 
 // The primaries come up more often than the other names, or few connections would be ready.
 fn picked(alias: Int, pick: Pick, usual: Name) -> Name { Name.all.get(alias + 1 + pick) else usual }
 
 fn World.answers(self, name: Name, is_after: Bool) -> List<Name> {
   draft = @aliases.get(Int(name)) else return []
-  if not is_after { return [picked(Int(name), draft.before, :old_db)] }
-  var names: List<Name> = [picked(Int(name), draft.after, :new_db)]
-  if draft.also_after is some(pick) { names.push_unique(picked(Int(name), pick, :new_db)) }
+  (from, to) = if name == @bystander {
+    (Name.metrics, Name.archive)
+  } else {
+    (Name.old_db, Name.new_db)
+  }
+
+  if not is_after { return [picked(Int(name), draft.before, from)] }
+  var names: List<Name> = [picked(Int(name), draft.after, to)]
+  if draft.also_after is some(pick) { names.push_unique(picked(Int(name), pick, to)) }
   names
 }
 
@@ -66,8 +79,9 @@ fn StringDraft.dialed(self) -> List<Name> {
 fn StringDraft.named(self) -> List<Name> { @in_url() + @dialed() }
 
 fn World.is_elsewhere(self, string: StringDraft) -> Bool {
-  not string.uses_socket()
-    and [-1, long_after].all(elapsed => @ends(string.named(), elapsed) == Set.of([Name.metrics]))
+  not string.uses_socket() and [-1, long_after].all(elapsed => {
+    @ends(string.named(), elapsed).all(machine => machine is :metrics | :archive)
+  })
 }
 
 fn World.works(self, string: StringDraft, elapsed: Int) -> Bool {
@@ -138,7 +152,7 @@ fn World.json(self, password: Str, option: Str? = none) -> Text {
 
   """
     \{"old_primary": "old_db:5432", "new_primary": "new_db:5432",
-     "other_databases": ["metrics:5432"], "promotion_seconds": {@promotion},
+     "other_databases": ["metrics:5432", "archive:5432"], "promotion_seconds": {@promotion},
      "aliases": [{aliases.join(",")}], "services": [{services.join(",")}]}
     """
 }
@@ -272,7 +286,7 @@ fn World.strands(self, string: StringDraft) -> Bool {
 // The switch closes no connection to the standby or to another database.
 fn World.stays_connected(self, string: StringDraft) -> Bool {
   @changing(string.named()).is_empty()
-    and @ends(string.named(), -1).all(machine => machine is :new_db | :metrics)
+    and @ends(string.named(), -1).all(machine => machine is :new_db | :metrics | :archive)
 }
 
 fn World.must_restart(self, service: ServiceDraft, string: StringDraft) -> Bool {
@@ -353,18 +367,35 @@ test "the printed list is numbered, and in order of time" (world: World) {
   expect rest.cut_text("\n\n").0.lines().map(line => "{line.cut(',').0}\n").join("") == lines
 }
 
-test "a string is warned about just if it will be left with a way to the old primary" (
-  world: World,
-) {
-  (_, some(rest)) =
-    world.report("plain").cut_text("\nConnections\n") else panic("it has that section")
+// For each service, whether each of its strings has this warning in the report.
+fn World.warned(self, warning: Str) -> List<List<Bool>> {
+  (_, some(rest)) = @report("plain").cut_text("\nConnections\n") else panic("it has that section")
 
   // Each string's lines begin with its service's name.
   printed = "\n{rest.cut_text("\n\n").0}".split_text("\n  s").list()
+  range_of(4).map(at => {
+    printed.filter(block => block.starts_with("{at}, ")).map(block => block.contains(warning))
+  })
+}
+
+test "a string is warned about just if it will be left with a way to the old primary" (
+  world: World,
+) {
+  warned = world.warned("It may read stale data")
   for at, draft in world.edited(:new_db).services {
-    blocks = printed.filter(block => block.starts_with("{at}, "))
-    expect blocks.map(block => block.contains("It may read stale data"))
+    expect warned[at]
       == draft.used().map(string => world.ends(string.named(), long_after).has(:old_db))
+  }
+}
+
+test "one that needs no edit is warned about just if it can be left on a running server" (
+  world: World,
+) {
+  warned = world.warned("It may stay connected to a server that isn't stopped.")
+  for at, draft in world.services {
+    expect warned[at] == draft.used().map(string => {
+      (world.is_elsewhere(string) or world.works(string, long_after)) and world.strands(string)
+    })
   }
 }
 
