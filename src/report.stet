@@ -69,6 +69,10 @@ fn connection_lines(service: Str, finding: Finding) -> List<Text> {
   for at, route in finding.routes { lines.push("  host {at + 1}{route_text(route)}") }
   for route in finding.overridden { lines.push("  overridden host{route_text(route)}") }
   for fault in finding.faults { lines.push("  {explain(fault)}") }
+  if finding.may_be_stranded() {
+    lines.push("  It may stay connected to a server that isn't stopped.")
+  }
+
   if finding.restart_reason is some(reason) { lines.push("  {explain_restart(reason)}") }
   if finding.keeps_way_to_old_primary() {
     lines.push("  It may read stale data if the old primary comes back.")
@@ -106,7 +110,6 @@ table explain_hosts(problem: HostProblem) -> Str {
 }
 
 table explain_restart(reason: RestartReason) -> Str {
-  :keeps_connection => "It may stay connected to a server that isn't stopped."
   :never_reconnects => "The service doesn't reconnect by itself."
   :keeps_answers    => "The service keeps an alias's old answer forever."
 }

@@ -37,8 +37,8 @@ pub table HostProblem | verdict: Verdict {
   driver_dependent    | :unknown
 }
 
-// Why a connection whose string is right still doesn't follow by itself.
-pub type RestartReason = keeps_connection | never_reconnects | keeps_answers
+// What it is about a service that stops a connection from following, though its string is right.
+pub type RestartReason = never_reconnects | keeps_answers
 
 pub data Finding {
   location: Text,
@@ -58,6 +58,11 @@ pub data Finding {
 pub fn Finding.keeps_way_to_old_primary(self) -> Bool {
   not @faults.any(fault => fault is :wrong_hosts(_))
     and (@routes + @overridden).any(route => route.after.has(:old_primary))
+}
+
+// Whether it needs no edit, but can be left open to a server that a host no longer leads to.
+pub fn Finding.may_be_stranded(self) -> Bool {
+  @faults.is_empty() and (@routes + @overridden).any(route => route.can_strand)
 }
 
 pub spec fn is_safe_to_write(switch: Switch, connection: Connection) -> Bool {
@@ -297,10 +302,7 @@ fn judge_target(
   }
 
   if not finding.faults.is_empty() { return finding }
-
-  if all_routes.any(route => route.can_strand) {
-    return Finding { ..finding, verdict: :needs_restart, restart_reason: :keeps_connection }
-  }
+  if finding.may_be_stranded() { return Finding { ..finding, verdict: :needs_restart } }
 
   // The standby's sessions outlive its promotion, so only a writer has anything to wait for.
   if all_routes.all(route => route.is_undisturbed()) {
