@@ -48,7 +48,15 @@ pub fn Staleness.longest(self) -> u32? {
   max(named, @floating else named)
 }
 
+pub spec fn Staleness.covers(self, other: Staleness) -> Bool {
+  (if other.named is some(least) { @named is some(seconds) and seconds >= least })
+    and (if other.floating is some(least) { @floating is some(seconds) and seconds >= least })
+}
+
 pub fn Staleness.combine(parts: [Staleness]) -> Staleness {
+  claim every each in parts { result.covers(each) }
+  claim (result.named is none) == every each in parts { each.named is none }
+
   Staleness {
     named: parts.filter_map(each => each.named).max(),
     floating: parts.filter_map(each => each.floating).max(),
@@ -56,14 +64,34 @@ pub fn Staleness.combine(parts: [Staleness]) -> Staleness {
 }
 
 fn staleness_among(by_name: Map<Host, Alias>, names: [Host]) -> Staleness {
-  Staleness.combine(names.filter_map(name => {
-    alias = try by_name.get(name)
-    if not alias.is_changed() { return none }
-    match kind_of(name) {
-      :named => Staleness { named: alias.ttl_seconds }
-      :floating => Staleness { floating: alias.ttl_seconds }
+  Staleness {
+    named: longest_changed_ttl(by_name, names, :named),
+    floating: longest_changed_ttl(by_name, names, :floating),
+  }
+}
+
+fn longest_changed_ttl(by_name: Map<Host, Alias>, names: [Host], kind: Kind) -> u32? {
+  claim every name, alias in by_name {
+    if names.has(name) and alias.is_changed() and kind_of(name) == kind {
+      result is some(seconds) and seconds >= alias.ttl_seconds
     }
-  }))
+  }
+
+  claim if result is some(seconds) {
+    any name, alias in by_name {
+      names.has(name)
+        and alias.is_changed()
+        and kind_of(name) == kind
+        and alias.ttl_seconds == seconds
+    }
+  }
+
+  ttls = names.filter_map(name => {
+    alias = try by_name.get(name)
+    if alias.is_changed() and kind_of(name) == kind { alias.ttl_seconds } else { none }
+  })
+
+  ttls.max()
 }
 
 pub type Aliases {
@@ -214,7 +242,8 @@ pub proof fn Aliases.settled_lookup_cannot_stray(self, elapsed: Int, start: Host
 // Each alias is cached by itself, so their times overlap and don't add up. Only the new route
 // matters: a lookup leaves it at the first old answer that it's given.
 pub fn Aliases.staleness(self, start: Host) -> Staleness {
-  claim every kind: Kind { @has_settled(kind, start, result.of(kind)) }
+  claim @has_settled(:named, start, result.named)
+  claim @has_settled(:floating, start, result.floating)
   claim every kind: Kind {
     if result.of(kind) is some(seconds) {
       any name, alias in @by_name {

@@ -257,12 +257,18 @@ fn judge_target(
   overridden = target.overridden.map(endpoint => switch.route(endpoint))
   all_routes = routes + overridden
 
-  // This ties the rule on writers to the routes, which are all that the code below looks at.
+  // These tie the rules on writers and readers to the routes, which are all that the code below
+  // looks at.
   prove is_safe_to_write(switch, connection)
     == (not routes.is_empty()
       and not target.refuses_primary
       and all_end_at_new(routes)
       and all_end_at_new(overridden))
+
+  prove has_way_to_new_primary(switch, connection)
+    == (not target.refuses_primary
+      and can_reach(routes, :new_primary)
+      and overridden.all(route => route.after.has(:new_primary)))
 
   var finding = Finding {
     location: connection.location,
@@ -273,6 +279,18 @@ fn judge_target(
     staleness: Staleness.combine(all_routes.map(route => route.staleness)),
   }
 
+  spec named = target.endpoints + target.overridden
+  prove every at, endpoint in named { all_routes[at] == switch.route(endpoint) }
+  prove every route in all_routes { finding.staleness.covers(route.staleness) }
+  prove every endpoint in named {
+    finding.staleness.covers(switch.aliases.staleness(endpoint.host))
+  }
+
+  prove every endpoint in named {
+    switch.aliases.has_settled(:named, endpoint.host, finding.staleness.named)
+      and switch.aliases.has_settled(:floating, endpoint.host, finding.staleness.floating)
+  }
+
   if all_routes.all(route => route.stays_at(:other)) {
     // Its first host leads to another database, so it isn't a writer that should be called ready.
     prove routes.is_empty() or all_routes[0].ends_only_at(:other)
@@ -280,6 +298,7 @@ fn judge_target(
     return Finding { ..finding, verdict: :unaffected, is_interrupted: false }
   }
 
+  prove if belongs_elsewhere(switch, connection) { is_meant_for_others(all_routes) }
   if is_meant_for_others(all_routes) {
     return Finding { ..finding, verdict: :unknown, faults: [:unknown_beside_other] }
   }
@@ -306,6 +325,12 @@ fn judge_target(
 
   // The standby's sessions outlive its promotion, so only a writer has anything to wait for.
   if all_routes.all(route => route.is_undisturbed()) {
+    prove every route in all_routes {
+      route.staleness.named is none and not route.before.has(:old_primary)
+    }
+
+    prove finding.staleness.named is none
+    prove not may_be_cut_off(switch, connection)
     return Finding { ..finding, is_interrupted: connection.role == :writer }
   }
 
