@@ -226,37 +226,41 @@ fn StringDraft.with_only(self, first: Name) -> StringDraft {
   StringDraft { ..self, first, second: none, host_option: none }
 }
 
-test "no service is given an old answer once it has restarted or is said to be back" (
-  world: World,
-  socket_replacement: Name,
-) {
-  predicted = world.plan()
-  for at, draft in world.edited(socket_replacement).services {
+fn World.expect_no_old_answers(self, socket_replacement: Name) {
+  predicted = @plan()
+  for at, draft in @edited(socket_replacement).services {
     outcome = predicted.outcomes["s{at}"]
     for string in draft.used() {
       for name in string.named() {
-        in_the_end = world.lookup(name, long_after)
-        if range_of(8).all(second => world.lookup(name, second - 1) == in_the_end) { continue }
+        in_the_end = @lookup(name, long_after)
+        if range_of(8).all(second => @lookup(name, second - 1) == in_the_end) { continue }
 
         var cached = 0
         if outcome.restart_at is none {
           // It never looks another database's name up again, and stays where it was.
-          if draft.cache is none and world.changing([name]).any(alias => not alias.is_floating) {
-            expect world.is_elsewhere(string)
+          if draft.cache is none and @changing([name]).any(alias => not alias.is_floating) {
+            expect @is_elsewhere(string)
             continue
           }
 
-          expect draft.reconnects or world.is_elsewhere(string)
+          expect draft.reconnects or @is_elsewhere(string)
           cached = draft.cache else 0
         }
 
-        elapsed = (outcome.restart_at else outcome.back_at) - world.promotion
-        for later in 0..8 {
-          expect world.lookup(name, elapsed + later, cached) == in_the_end
-        }
+        elapsed = (outcome.restart_at else outcome.back_at) - @promotion
+        for later in 0..8 { expect @lookup(name, elapsed + later, cached) == in_the_end }
       }
     }
   }
+}
+
+// Many more services get by without a restart once the edits are made, so that's tried too.
+test "no service is given an old answer once it has restarted or is said to be back" (
+  world: World,
+  socket_replacement: Name,
+) {
+  world.expect_no_old_answers(socket_replacement)
+  world.edited(:new_db).expect_no_old_answers(socket_replacement)
 }
 
 // The aliases that change, among those that the names lead through after the switch.
@@ -330,7 +334,6 @@ fn World.expect_no_needless_delay(self) {
   }
 }
 
-// Many more services get by without a restart once the edits are made.
 test "a service restarts or waits just as much as the rules ask" (world: World) {
   world.expect_no_needless_delay()
   world.edited(:new_db).expect_no_needless_delay()

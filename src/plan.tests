@@ -54,6 +54,12 @@ test "a floating address counts as it would with no cache, wherever it leads" {
   expect timing(Service { ..writer("a", each("10.0.0.6", "10.0.0.5,old")), dns_cache }) == (55, 65)
 }
 
+test "another database's name that's kept forever only counts if the switch interrupts the service" {
+  (address, back_at) = each(("10.0.0.7", 55), ("10.0.0.5", 70), ("new", 70))
+  both = service("a", [connection(:writer, address), connection(:writer, "stats")])
+  expect timing(Service { ..both, dns_cache: :forever }) == (none, back_at)
+}
+
 test "a service takes the worst of its connections' verdicts" {
   both = service("a", [
     connection(:writer, "db"),
