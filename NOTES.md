@@ -2,6 +2,7 @@
 
 ## Open questions
 - **Is a host overridden if the option lists it again?** We say no, since it's still dialed. So a reader at `old/shop?host=old,new` is ready, with the stale-data warning, though a driver that ignores the option only dials the old primary.
+- **Does a floating address that moves between two of the other databases keep its old times?** The ticket keeps an unaffected connection's times, but also counts a floating address as with a cache of 0. We follow the second, so a service that keeps answers forever waits for that TTL.
 
 ## Rules that must always hold
 1. A writer is called ready only if it can reach the new primary and can't fall back to the old one.
@@ -31,7 +32,7 @@
 - A connection that needs no edit, and whose hosts all lead only to the standby or the other databases, through no changing alias, needs no restart, whether or not its service reconnects. Such a reader isn't interrupted.
 - A service's own cache, finite or forever, applies only to changing aliases whose names aren't IP addresses. A floating address counts as it would with a cache of 0, also when a name leads to it. A changing name counts even if it's reached through a floating address.
 - TTLs overlap, and don't add up. After the promotion, a restart waits for the longest one that changes. Without a restart, a service waits for the longer of its floating addresses' longest TTL, and its names' longest TTL plus its cache.
-- A connection to another database is "unaffected" even if its aliases change, but their old answers count toward its service's times. A service that keeps answers forever isn't restarted or interrupted for such a name, and stays on the database that it had. It does wait for a floating address.
+- A connection to another database is "unaffected" even if its aliases change, but their old answers count toward its service's times. A service that keeps answers forever isn't restarted or interrupted for such a name, and stays on the database that it had. That name's TTL only counts if the switch interrupts or restarts the service anyway.
 - An unaffected connection that could be left on a server that isn't stopped is warned of that, by the same rule as any other. That changes neither its times nor the exit code, and no restart is planned.
 - A service with an unparsed string is timed by the slowest alias that changes, since it may turn out to use any.
 - The suggested host is the string's first that leads only to the new primary, or else the new primary itself.
