@@ -4,8 +4,9 @@
   "other_databases": ["metrics.internal:5432"],
   "promotion_seconds": 30,
   "aliases": [
-    {"name": "db.internal", "before": ["pg-a.internal"], "after": ["pg-b.internal"], "ttl_seconds": 60},
-    {"name": "pg-a.internal", "before": ["10.0.1.10"], "ttl_seconds": 3600},
+    {"name": "db.internal", "before": ["pg-a.internal"], "after": ["pg-b.internal"],
+     "ttl_seconds": 60, "lowest_ttl_seconds": 5},
+    {"name": "pg-a.internal", "before": ["10.0.1.10"], "ttl_seconds": 3600, "lowest_ttl_seconds": 5},
     {"name": "pg-b.internal", "before": ["10.0.2.10"], "ttl_seconds": 3600}
   ],
   "services": [

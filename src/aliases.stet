@@ -15,11 +15,19 @@ pub type Alias {
   pub readonly during: List<Host>,
   pub readonly after: Answers,
   pub readonly ttl_seconds: u32,
+
+  // The lowest TTL that it can be given, if the inventory says.
+  pub readonly lowest_ttl_seconds: u32?,
 }
   claim every host: Host { @during.has(host) == (@before.has(host) or @after.has(host)) }
 
-pub fn Alias.new(take before: Answers, take after: Answers, ttl_seconds: u32) -> Alias {
-  Alias { during: before + after, before, after, ttl_seconds }
+pub fn Alias.new(
+  take before: Answers,
+  take after: Answers,
+  ttl_seconds: u32,
+  lowest_ttl_seconds: u32? = none,
+) -> Alias {
+  Alias { during: before + after, before, after, ttl_seconds, lowest_ttl_seconds }
 }
 
 pub fn Alias.is_changed(self) -> Bool {

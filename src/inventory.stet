@@ -89,7 +89,13 @@ data InventoryFile is Json {
   services: List<ServiceEntry>,
 }
 
-data AliasEntry { name: Host, before: Answers, after: Answers?, ttl_seconds: u32 }
+data AliasEntry {
+  name: Host,
+  before: Answers,
+  after: Answers?,
+  ttl_seconds: u32,
+  lowest_ttl_seconds: u32?,
+} where (lowest_ttl_seconds else 0) <= ttl_seconds, "lowest_ttl_seconds can't exceed ttl_seconds"
 
 data ServiceEntry {
   name: Label,
@@ -135,8 +141,9 @@ fn switch_of(file: InventoryFile) -> Switch {
       fail BadInventory { message: "the alias {entry.name} is listed twice" }
     }
 
+    after = entry.after else copy entry.before
     by_name[entry.name] =
-      Alias.new(entry.before, entry.after else copy entry.before, entry.ttl_seconds)
+      Alias.new(entry.before, after, entry.ttl_seconds, entry.lowest_ttl_seconds)
   }
 
   databases = Databases {

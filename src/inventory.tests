@@ -44,6 +44,14 @@ test "an inventory that contradicts itself is refused" {
     == "no restart order exists, as the dependencies form a loop: web -> api -> web"
 }
 
+test "an alias's lowest TTL can't exceed its TTL, even if it doesn't change" {
+  (at, ttl) = each((0, 60), (1, 5))
+  field = "\"ttl_seconds\": {ttl}"
+  expect complaint(field, "{field}, \"lowest_ttl_seconds\": {each(0, ttl)}") == "accepted"
+  expect complaint(field, "{field}, \"lowest_ttl_seconds\": {ttl + 1}")
+    == "aliases[{at}]: lowest_ttl_seconds can't exceed ttl_seconds"
+}
+
 test "the standby's name can't pass to another machine" {
   expect complaint(
     `"name": "legacy", "before": ["db"]`,
