@@ -36,6 +36,12 @@ pub fn Alias.is_changed(self) -> Bool {
   not (@before.all(host => @after.has(host)) and @after.all(host => @before.has(host)))
 }
 
+// The TTL to give it before the switch. It's none if there's nothing to gain.
+pub fn Alias.lower_ttl(self) -> u32? {
+  lowest = try @lowest_ttl_seconds
+  if @is_changed() and lowest < @ttl_seconds { lowest } else { none }
+}
+
 // A service never looks a floating address up, so its own cache only holds on to names.
 pub type Kind = named | floating
 
@@ -128,6 +134,15 @@ pub fn Aliases.new(take by_name: Map<Host, Alias>) -> Aliases {
   }
 
   aliases
+}
+
+pub fn Aliases.with_lowered_ttls(self) -> Aliases {
+  var by_name = Map<Host, Alias>()
+  for name, alias in @by_name {
+    by_name[name] = Alias { ..alias, ttl_seconds: alias.lower_ttl() else alias.ttl_seconds }
+  }
+
+  Aliases { worst_staleness: staleness_among(by_name, by_name.keys()), by_name }
 }
 
 // A host that isn't an alias has no answers. It's a machine, where a lookup ends.

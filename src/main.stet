@@ -1,4 +1,4 @@
-// failover [INVENTORY]
+// failover [--prepare] [INVENTORY]
 //
 // Predicts which services will follow a database failover. It exits with 0 if no edits are
 // required, 1 if some are, 2 if the inventory can't be used, and 3 if the report was lost.
@@ -7,16 +7,26 @@ import io
 import system
 import ./inventory
 import ./plan
+import ./preparation
 import ./report
 
 // Predicts which services will follow a database failover, which will need a restart and which will
 // stay behind. INVENTORY is a JSON file, and the default is standard input.
-data Options { inventory: cli.File? }
+data Options {
+  inventory: cli.File?,
+  prepare: Bool,  // also plan the TTLs to lower before the switch
+}
 
 Options is cli.Cli { inventory as "INVENTORY" }
 
 fn complain(exit_code: u8, message: Str) -> u8 {
   io.report(exit_code, "failover: {system.unquoted_line(message)}")
+}
+
+// Prints the report, and returns the exit code.
+fn deliver(text: Str, needs_edits: Bool) -> u8 {
+  io.write_stdout(text) catch e { return complain(3, "the report is incomplete: {e}") }
+  if needs_edits { 1 } else { 0 }
 }
 
 fn main() -> u8 {
@@ -36,10 +46,11 @@ fn main() -> u8 {
   }
 
   gathered = inventory.parse(source) catch e { return complain(2, e.message) }
-  predicted = plan.make(gathered)
-  io.write_stdout(report.render(predicted)) catch e {
-    return complain(3, "the report is incomplete: {e}")
+  if options.prepare {
+    prepared = preparation.make(gathered)
+    return deliver(report.render_preparation(prepared), prepared.needs_edits())
   }
 
-  if predicted.needs_edits() { 1 } else { 0 }
+  predicted = plan.make(gathered)
+  deliver(report.render(predicted), predicted.needs_edits())
 }

@@ -182,6 +182,8 @@ test "a password on the command line isn't repeated" with scenarios {
     "--url=postgres://u:hunter2@db",
     "--url:postgres://u:hunter2@db",
     "-phunter2",
+    "--prepare=postgres://u:hunter2@db",
+    "--prepare postgres://u:hunter2@db",
   )
 
   with_tool(() => {
@@ -216,9 +218,11 @@ test "an unparsed string is shown only by its location" with scenarios {
   })
 }
 
-fn alias_json(name: Str, before: Str, after: Str, ttl_seconds: Int) -> Text {
+fn alias_json(name: Str, before: Str, after: Str, ttl_seconds: Int, lowest: Int? = none) -> Text {
+  lowest_field = if lowest is some(seconds) { ", \"lowest_ttl_seconds\": {seconds}" } else { "" }
   """
-    \{"name": "{name}", "before": ["{before}"], "after": ["{after}"], "ttl_seconds": {ttl_seconds}}
+    \{"name": "{name}", "before": ["{before}"], "after": ["{after}"],
+     "ttl_seconds": {ttl_seconds}{lowest_field}}
     """
 }
 
@@ -263,9 +267,10 @@ fn switch_json(cluster: Str, aliases: [Text], services: [Text], others: List<Tex
     """
 }
 
-fn expect_report(source: Str, exit_code: u8, report: Str) {
+fn expect_report(source: Str, exit_code: u8, report: Str, arguments: Str = "") {
   with_tool(() => {
-    expect run_on(source) == CommandResult { exit_code, stdout: "{report}\n" }
+    expect run_command(arguments, input: source)
+      == CommandResult { exit_code, stdout: "{report}\n" }
   })
 }
 
@@ -500,5 +505,55 @@ test "a connection that's left on one of the other databases is warned" with sce
       none
 
     Keep the old primary stopped until every service is back, which is expected by 35s.
+    """)
+}
+
+fn expect_prepared(source: Str, exit_code: u8, report: Str) {
+  expect_report(source, exit_code, report, "--prepare")
+}
+
+test "a lowest TTL that's above the TTL is always refused" with scenarios {
+  services = [service_json("app", [writer("db/shop")])]
+  source = switch_json("pg", [alias_json("db", "pg-a", "pg-b", 60, lowest: 61)], services)
+  arguments = each("", "--prepare")
+  with_tool(() => {
+    expect run_command(arguments, input: source)
+      == refusal("aliases[0]: lowest_ttl_seconds can't exceed ttl_seconds")
+  })
+}
+
+test "each alias that changes is lowered, and the switch waits for the old TTLs" with scenarios {
+  aliases: List<Text> = [
+    `{"name": "db", "before": ["cluster"], "ttl_seconds": 3600, "lowest_ttl_seconds": 60}`,
+    alias_json("cluster", "pg-a", "pg-b", 120, lowest: 0),
+    alias_json("stats", "m1", "m2", 600, lowest: 30),
+  ]
+
+  services = [service_json("app", [writer("db/shop")], cache: "15")]
+  expect_prepared(switch_json("pg", aliases, services, others: ["m1:5432", "m2:5432"]), 0, """
+    TTLs to lower beforehand
+      cluster: from 2m to 0s
+      stats: from 10m to 30s
+
+    Begin the switch no sooner than 10m after starting these steps.
+
+    Switching from pg-a:5432 to pg-b:5432
+    Times count from when the old primary stops. The standby is promoted and the aliases change at 30s.
+
+    Services
+      SERVICE  PREDICTION  INTERRUPTION
+      app      ready       up to 45s
+
+    Connections
+      app, writer at app/.env:1: ready
+        host 1, db:5432: the old primary, then the new primary (remembered for 0s)
+
+    Required edits
+      none
+
+    Restart order
+      none
+
+    Keep the old primary stopped until every service is back, which is expected by 45s.
     """)
 }

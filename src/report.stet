@@ -4,6 +4,7 @@
 // a database. The inventory has the other hosts too, which could be pieces of a password.
 import unicode
 import ./plan { Outcome, Plan, Restart }
+import ./preparation { Preparation }
 import ./switch { Route, Server }
 import ./verdicts { Fault, Finding, HostProblem, RestartReason }
 
@@ -24,6 +25,23 @@ pub fn render(plan: Plan) -> Text {
   ]
 
   sections.join("\n\n") + "\n"
+}
+
+pub fn render_preparation(prepared: Preparation) -> Text {
+  ttl_lines =
+    prepared.lowered.map(ttl => "{ttl.alias}: from {duration(ttl.from)} to {duration(ttl.to)}")
+  sections = [
+    section("TTLs to lower beforehand", ttl_lines),
+    when_to_begin(prepared),
+    render(prepared.at_switch),
+  ]
+
+  sections.join("\n\n")
+}
+
+fn when_to_begin(prepared: Preparation) -> Text {
+  seconds = prepared.wait_seconds() else return "There is nothing to do beforehand."
+  "Begin the switch no sooner than {duration(seconds)} after starting these steps."
 }
 
 fn section(title: Str, lines: [Text]) -> Text {

@@ -77,6 +77,10 @@ pub fn Switch.new(take databases: Databases, take aliases: Aliases) -> Switch {
   Switch { databases, aliases, old_machines, new_machines, other_machines }
 }
 
+pub fn Switch.with_lowered_ttls(self) -> Switch {
+  Switch { ..self, aliases: @aliases.with_lowered_ttls() }
+}
+
 // Whether dialing `endpoint` can end at `machine`.
 pub spec fn can_end_at(
   aliases: Aliases,
