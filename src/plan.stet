@@ -209,7 +209,8 @@ pub fn make(inventory: Inventory) -> Plan {
   }
 }
 
-fn outcome_of(inventory: Inventory, service: Service, earlier: Map<Label, Outcome>) -> Outcome {
+// `earlier` has the outcomes of the services that it depends on.
+pub fn outcome_of(inventory: Inventory, service: Service, earlier: Map<Label, Outcome>) -> Outcome {
   proved require are_consistent(earlier)
   claim every at, connection in service.connections {
     result.findings.get(at) == verdicts.judge(inventory.switch, service, connection)
@@ -226,51 +227,72 @@ fn outcome_of(inventory: Inventory, service: Service, earlier: Map<Label, Outcom
     earlier.get(name) is some(needed) and comes_after(result, needed)
   }
 
-  var dependencies_back_at = 0, waits_for = Set<Label>()
-  for name in service.depends_on {
-    needed = earlier.get(name) else panic("the inventory lists dependencies first")
-    dependencies_back_at = max(dependencies_back_at, needed.back_at)
-    if needed.back_at > 0 { waits_for.add(name) }
-  }
-
+  wait = wait_for_dependencies(service, earlier)
   findings =
     service.connections.map(connection => verdicts.judge(inventory.switch, service, connection))
   verdict = worst_verdict(findings)
   staleness = Staleness.combine(findings.map(finding => finding.staleness))
-  promoted_at = Int(inventory.promotion_seconds)
 
-  // From this time on, a lookup is only given new answers. A service that restarted any sooner
-  // could be given an old one, and keep it.
-  settled_at = promoted_at + (staleness.longest() else 0)
+  // A service that restarted any sooner could be given an old answer, and keep it.
   if verdict.takes_restart {
-    start = max(settled_at, dependencies_back_at)
+    start = max(settled_at(inventory, staleness), wait.until)
     return Outcome {
       rank: earlier.size,
       verdict,
       findings,
       restart_at: start,
       back_at: start + service.restart_seconds,
-      waits_for: waits_for.keys(),
+      waits_for: wait.names,
     }
   }
 
-  var reconnected_at = 0
-  if findings.any(finding => finding.is_interrupted) { reconnected_at = settled_at }
-  if staleness.floating is some(ttl) { reconnected_at = max(reconnected_at, promoted_at + ttl) }
-
-  // A service that keeps an old answer forever only gets here if that leads to another database.
-  if staleness.named is some(ttl) and service.dns_cache is :seconds(cached) {
-    reconnected_at = max(reconnected_at, promoted_at + ttl + cached)
-  }
-
+  is_interrupted = findings.any(finding => finding.is_interrupted)
   Outcome {
     rank: earlier.size,
     verdict,
     findings,
     restart_at: none,
-    back_at: max(reconnected_at, dependencies_back_at),
-    waits_for: waits_for.keys(),
+    back_at: max(reconnected_at(inventory, service, staleness, is_interrupted), wait.until),
+    waits_for: wait.names,
   }
+}
+
+// When a service's dependencies are back, and which of them are interrupted.
+pub data Wait { until: Int, names: List<Label> }
+
+pub fn wait_for_dependencies(service: Service, earlier: Map<Label, Outcome>) -> Wait {
+  var until = 0, names = Set<Label>()
+  for name in service.depends_on {
+    needed = earlier.get(name) else panic("the inventory lists dependencies first")
+    until = max(until, needed.back_at)
+    if needed.back_at > 0 { names.add(name) }
+  }
+
+  Wait { until, names: names.keys() }
+}
+
+// From this time on, a lookup is only given new answers.
+fn settled_at(inventory: Inventory, staleness: Staleness) -> Int {
+  Int(inventory.promotion_seconds) + (staleness.longest() else 0)
+}
+
+// When a service that isn't restarted has its own connections back.
+pub fn reconnected_at(
+  inventory: Inventory,
+  service: Service,
+  staleness: Staleness,
+  is_interrupted: Bool,
+) -> Int {
+  promoted_at = Int(inventory.promotion_seconds)
+  var latest = if is_interrupted { settled_at(inventory, staleness) } else { 0 }
+  if staleness.floating is some(ttl) { latest = max(latest, promoted_at + ttl) }
+
+  // A service that keeps an old answer forever only gets here if that leads to another database.
+  if staleness.named is some(ttl) and service.dns_cache is :seconds(cached) {
+    latest = max(latest, promoted_at + ttl + cached)
+  }
+
+  latest
 }
 
 fn worst_verdict(findings: [Finding]) -> Verdict {
@@ -305,6 +327,6 @@ pub fn Plan.finished_at(self) -> Int {
   @outcomes.map((_, outcome) => outcome.back_at).max() else 0
 }
 
-pub fn Outcome.needs_edits(self) -> Bool { @findings.any(finding => not finding.faults.is_empty()) }
+pub fn Outcome.needs_edits(self) -> Bool { @findings.any(finding => finding.needs_edits()) }
 
 pub fn Plan.needs_edits(self) -> Bool { @outcomes.any((_, outcome) => outcome.needs_edits()) }

@@ -54,6 +54,8 @@ pub data Finding {
   staleness: Staleness = Staleness {},
 }
 
+pub fn Finding.needs_edits(self) -> Bool { not @faults.is_empty() }
+
 // Whether one of its hosts leads to the old primary, and no edit replaces that host.
 pub fn Finding.keeps_way_to_old_primary(self) -> Bool {
   not @faults.any(fault => fault is :wrong_hosts(_))
@@ -384,7 +386,7 @@ fn replacement_for(switch: Switch, routes: [Route]) -> Endpoint {
     else switch.databases.new_primary
 }
 
-fn restart_reason(service: Service, staleness: Staleness) -> RestartReason? {
+pub fn restart_reason(service: Service, staleness: Staleness) -> RestartReason? {
   if not service.reconnects { return :never_reconnects }
   if staleness.named is not none and service.dns_cache == :forever { :keeps_answers } else { none }
 }

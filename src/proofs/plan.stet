@@ -2,7 +2,7 @@
 part of plan
 
 // The next rank is free, and no service is back before it has restarted.
-spec fn are_consistent(outcomes: Map<Label, Outcome>) -> Bool {
+pub spec fn are_consistent(outcomes: Map<Label, Outcome>) -> Bool {
   every _, outcome in outcomes {
     outcome.rank < outcomes.size
       and if outcome.restart_at is some(start) { outcome.back_at >= start }

@@ -1,0 +1,106 @@
+// Decides whether a service's edits can be made before the switch, and which alias they move it to.
+import ./aliases { Staleness }
+import ./hosts { Endpoint }
+import ./inventory { Connection, Inventory, Label, Service }
+import ./plan { Outcome }
+import ./switch { Route, Switch }
+import ./targets
+import ./verdicts { Finding }
+
+// Why a service's edits are left for the switch. The first that applies is given.
+pub table Obstacle | reason: Str {
+  unmovable_edit   | "one of its edits can't be made beforehand"
+  no_alias         | "no alias leads from the old primary to the new one"
+  restarts_anyway  | "it would need a restart anyway"
+  back_later       | "it would be back later"
+}
+
+// An alias that leads only to the old primary today, and only to the new one after the switch.
+pub data SuitableAlias { endpoint: Endpoint, staleness: Staleness, can_strand: Bool }
+
+// They're in the inventory's order.
+pub fn suitable_aliases(switch: Switch) -> List<SuitableAlias> {
+  switch.aliases.by_name.filter_map((host, _) => {
+    endpoint = Endpoint { host, port: switch.databases.old_primary.port }
+    route = switch.route(endpoint)
+    if route.before != [:old_primary] or not route.ends_only_at(:new_primary) { return none }
+    SuitableAlias { endpoint, staleness: route.staleness, can_strand: route.can_strand }
+  })
+}
+
+// A service with its edits made beforehand, and how it then fares in the switch.
+pub data Move { alias: Endpoint, service: Service, outcome: Outcome }
+
+// `unmoved` is how the service fares if its edits are left, and `earlier` has its dependencies.
+pub fn choose(
+  inventory: Inventory,
+  suitable: [SuitableAlias],
+  service: Service,
+  unmoved: Outcome,
+  earlier: Map<Label, Outcome>,
+) -> Move {
+  for at, finding in unmoved.findings {
+    if finding.needs_edits() and not is_movable(service.connections[at], finding) {
+      fail Obstacle.unmovable_edit
+    }
+  }
+
+  alias =
+    best_alias(inventory, suitable, service, unmoved.findings, earlier) else fail Obstacle.no_alias
+  edited = with_edits(service, unmoved.findings, alias)
+  outcome = plan.outcome_of(inventory, edited, earlier)
+  if outcome.verdict.takes_restart { fail Obstacle.restarts_anyway }
+  if outcome.back_at > unmoved.back_at { fail Obstacle.back_later }
+  Move { alias, service: edited, outcome }
+}
+
+fn is_movable(connection: Connection, finding: Finding) -> Bool {
+  connection.address is :parsed(target)
+    and not target.refuses_primary
+    and (finding.routes + finding.overridden).all(leads_only_to_primaries)
+    and finding.routes.any(route => route.before.has(:old_primary))
+}
+
+fn leads_only_to_primaries(route: Route) -> Bool {
+  (route.before + route.after).all(server => server is :old_primary | :new_primary)
+}
+
+// Returns the first alias with the shortest interruption, among those that don't force a restart if
+// there are any.
+//
+// This tries every alias for every service, so it works out just the alias's own part each time.
+fn best_alias(
+  inventory: Inventory,
+  suitable: [SuitableAlias],
+  service: Service,
+  findings: [Finding],
+  earlier: Map<Label, Outcome>,
+) -> Endpoint? {
+  kept = findings.filter(finding => not finding.needs_edits())
+  kept_staleness = Staleness.combine(kept.map(finding => finding.staleness))
+
+  // No alias brings it back sooner than its dependencies and its other connections allow.
+  soonest = max(
+    plan.wait_for_dependencies(service, earlier).until,
+    plan.reconnected_at(inventory, service, kept_staleness, is_interrupted: true),
+  )
+
+  best = try suitable.min_by(alias => {
+    forces_restart =
+      alias.can_strand or verdicts.restart_reason(service, alias.staleness) is not none
+    reconnected_at = plan.reconnected_at(inventory, service, alias.staleness, is_interrupted: true)
+    (forces_restart, max(soonest, reconnected_at))
+  })
+
+  best.endpoint
+}
+
+fn with_edits(service: Service, findings: [Finding], alias: Endpoint) -> Service {
+  connections = List.filled_by(findings.size, at => {
+    connection = service.connections[at]
+    if not findings[at].needs_edits() { return connection }
+    Connection { ..connection, address: :parsed(targets.Target { endpoints: [alias] }) }
+  })
+
+  Service { ..service, connections }
+}
