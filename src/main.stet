@@ -12,9 +12,13 @@ import ./report
 
 // Predicts which services will follow a database failover, which will need a restart and which will
 // stay behind. INVENTORY is a JSON file, and the default is standard input.
+//
+// With --prepare, the report begins with the TTLs to lower, the strings to move to an alias and the
+// services to restart while the old primary still runs. It doesn't check whether certificates cover
+// the alias, or whether a restart beforehand disturbs users.
 data Options {
   inventory: cli.File?,
-  prepare: Bool,  // also plan the TTLs to lower before the switch
+  prepare: Bool,  // plan what can be done before the switch
 }
 
 Options is cli.Cli { inventory as "INVENTORY" }

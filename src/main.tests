@@ -6,6 +6,7 @@ import ./targets { Unparsed }
 
 const example: Str = embed "../example/inventory.json"
 const example_report: Str = embed "../example/report.txt"
+const prepared_report: Str = embed "../example/prepared.txt"
 
 fn with_tool(scene: fn()) {
   scenarios.run(main, autostart: false, files: [("inventory.json", example)], scene)
@@ -535,6 +536,15 @@ test "each alias that changes is lowered, and the switch waits for the old TTLs"
       cluster: from 2m to 0s
       stats: from 10m to 30s
 
+    Edits to make beforehand
+      none
+
+    Restarts to make beforehand
+      none
+
+    Edits left for the switch
+      none
+
     Begin the switch no sooner than 10m after starting these steps.
 
     Switching from pg-a:5432 to pg-b:5432
@@ -555,5 +565,101 @@ test "each alias that changes is lowered, and the switch waits for the old TTLs"
       none
 
     Keep the old primary stopped until every service is back, which is expected by 45s.
+    """)
+}
+
+test "the example is prepared" with scenarios {
+  with_tool(() => {
+    expect run_command("--prepare inventory.json")
+      == CommandResult { exit_code: 1, stdout: prepared_report }
+  })
+}
+
+test "the help says what --prepare doesn't check" with scenarios {
+  with_tool(() => {
+    help = run_command("--help").stdout
+    expect ["--prepare", "certificates", "disturbs users"].all(words => help.contains(words))
+  })
+}
+
+test "edits exit with 1 even if all are made beforehand, and in no time" with scenarios {
+  services = [service_json("app", [writer("pg-a/shop")], restart_seconds: 0)]
+  source = switch_json("pg", [alias_json("db", "pg-a", "pg-b", 0)], services)
+  with_tool(() => {
+    result = run_command("--prepare", input: source)
+    expect result.exit_code == 1 and result.stdout.contains("Required edits\n  none\n")
+    expect result.stdout.contains("Begin the switch no sooner than 0s after")
+  })
+}
+
+fn chain_of_services() -> Text {
+  web_strings = [writer("pg-a/shop"), reader("pg-a/shop"), reader("pg-b/shop")]
+  switch_json(
+    "pg",
+    [alias_json("db", "pg-a", "pg-b", 60, lowest: 5)],
+    [
+      service_json("auth", [writer("pg-a/auth")], restart_seconds: 45),
+      service_json("gateway", [], depends_on: ["auth"]),
+      service_json("web", web_strings, restart_seconds: 30, depends_on: ["gateway"]),
+      service_json(
+        "cron",
+        [writer("pg-a/shop")],
+        reconnects: false,
+        restart_seconds: 5,
+        depends_on: ["web"],
+      ),
+    ],
+  )
+}
+
+test "the restarts beforehand wait for dependencies, direct or not" with scenarios {
+  expect_prepared(chain_of_services(), 1, """
+    TTLs to lower beforehand
+      db: from 1m to 5s
+
+    Edits to make beforehand
+      auth/.env:1 (auth): make db:5432 the only host
+      web/.env:1 (web): make db:5432 the only host
+      web/.env:2 (web): make db:5432 the only host
+
+    Restarts to make beforehand
+      1. auth at 0s, with its edits
+      2. web at 45s, after gateway, with its edits
+
+    Edits left for the switch
+      cron: it would need a restart anyway
+
+    Begin the switch no sooner than 1m15s after starting these steps.
+
+    Switching from pg-a:5432 to pg-b:5432
+    Times count from when the old primary stops. The standby is promoted and the aliases change at 30s.
+
+    Services
+      SERVICE  PREDICTION    INTERRUPTION
+      auth     ready         up to 35s
+      gateway  unaffected    up to 35s (needs auth)
+      web      ready         up to 35s (needs gateway)
+      cron     stays behind  up to 40s, once edited (needs web)
+
+    Connections
+      auth, writer at auth/.env:1: ready
+        host 1, db:5432: the old primary, then the new primary (remembered for 5s)
+      web, writer at web/.env:1: ready
+        host 1, db:5432: the old primary, then the new primary (remembered for 5s)
+      web, reader at web/.env:2: ready
+        host 1, db:5432: the old primary, then the new primary (remembered for 5s)
+      web, reader at web/.env:3: ready
+        host 1, pg-b:5432: the new primary
+      cron, writer at cron/.env:1: stays behind
+        host 1, pg-a:5432: the old primary
+        It leads to the old primary, and not to the new one.
+
+    Required edits
+      cron/.env:1 (cron): make pg-b:5432 the only host
+
+    Restart order
+      1. cron at 35s, after web, with its edits
+
+    Keep the old primary stopped until every service is back, which is expected by 40s.
     """)
 }

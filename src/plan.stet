@@ -209,6 +209,36 @@ pub fn make(inventory: Inventory) -> Plan {
   }
 }
 
+// Plans the restarts that come before the switch, with times from when they're started. `edits` has
+// a list for each service, which is empty unless that's edited beforehand.
+pub fn make_beforehand(inventory: Inventory, edits: [List<Finding>]) -> Plan {
+  var outcomes = Map<Label, Outcome>()
+  for at, service in inventory.services {
+    if outcomes.has(service.name) { panic("the inventory has no two services of one name") }
+    outcomes[service.name] = outcome_beforehand(service, edits[at], outcomes)
+  }
+
+  Plan {
+    databases: inventory.switch.databases,
+    promotion_seconds: inventory.promotion_seconds,
+    restarts: restart_order(outcomes),
+    outcomes,
+  }
+}
+
+fn outcome_beforehand(service: Service, edits: [Finding], earlier: Map<Label, Outcome>) -> Outcome {
+  wait = wait_for_dependencies(service, earlier)
+  is_restarted = not edits.is_empty()
+  Outcome {
+    rank: earlier.size,
+    verdict: worst_verdict(edits),
+    findings: edits,
+    restart_at: if is_restarted { wait.until } else { none },
+    back_at: if is_restarted { wait.until + service.restart_seconds } else { wait.until },
+    waits_for: wait.names,
+  }
+}
+
 // `earlier` has the outcomes of the services that it depends on.
 pub fn outcome_of(inventory: Inventory, service: Service, earlier: Map<Label, Outcome>) -> Outcome {
   proved require are_consistent(earlier)

@@ -30,8 +30,12 @@ pub fn render(plan: Plan) -> Text {
 pub fn render_preparation(prepared: Preparation) -> Text {
   ttl_lines =
     prepared.lowered.map(ttl => "{ttl.alias}: from {duration(ttl.from)} to {duration(ttl.to)}")
+  left_lines = prepared.left.map(((service, obstacle)) => "{service}: {obstacle.reason}")
   sections = [
     section("TTLs to lower beforehand", ttl_lines),
+    section("Edits to make beforehand", lines_per_finding(prepared.beforehand, edit_lines)),
+    section("Restarts to make beforehand", restart_lines(prepared.beforehand)),
+    section("Edits left for the switch", left_lines),
     when_to_begin(prepared),
     render(prepared.at_switch),
   ]

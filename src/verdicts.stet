@@ -56,6 +56,12 @@ pub data Finding {
 
 pub fn Finding.needs_edits(self) -> Bool { not @faults.is_empty() }
 
+// The same edit of its hosts, but to `alias`. It's none unless that's the one edit that it needs.
+pub fn Finding.moved_to(self, alias: Endpoint) -> Finding? {
+  [:wrong_hosts(wrong)] = @faults else return none
+  Finding { ..self, faults: [:wrong_hosts(WrongHosts { ..wrong, replacement: alias })] }
+}
+
 // Whether one of its hosts leads to the old primary, and no edit replaces that host.
 pub fn Finding.keeps_way_to_old_primary(self) -> Bool {
   not @faults.any(fault => fault is :wrong_hosts(_))
