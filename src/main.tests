@@ -905,3 +905,19 @@ test "no alias is suitable if the port changes" with scenarios {
     Keep the old primary stopped until every service is back, which is expected by 40s.
     """)
 }
+
+test "a MySQL string isn't moved to localhost, which its client takes for a socket" with scenarios {
+  local = alias_json("localhost", "my-a", "my-b", 0)
+  mysql = Use { role: "writer", url: "mysql://app:hunter2@my-a/shop" }
+  services = [service_json("shop", [mysql]), service_json("blog", [writer("my-a:3306/blog")])]
+  with_tool(() => {
+    report = run_command("--prepare", input: switch_json("my", [local], services)).stdout
+    expect report.contains(
+      "beforehand\n  blog/.env:1 (blog): make localhost:3306 the only host\n\n"
+    )
+    expect report.contains("switch\n  shop: it would need a restart anyway\n")
+
+    source = switch_json("my", [local, alias_json("db", "my-a", "my-b", 5)], services)
+    expect run_command("--prepare", input: source).stdout.contains("(shop): make db:3306 the only")
+  })
+}

@@ -1,10 +1,11 @@
 // Decides whether a service's edits can be made before the switch, and which alias they move it to.
 import ./aliases { Staleness }
+import ./drivers { Family }
 import ./hosts { Endpoint }
-import ./inventory { Connection, Inventory, Label, Service }
+import ./inventory { Address, Connection, Inventory, Label, Service }
 import ./plan { Outcome }
 import ./switch { Route, Switch }
-import ./targets
+import ./targets { Target }
 import ./verdicts { Finding }
 
 // Why a service's edits are left for the switch. The first that applies is given.
@@ -85,9 +86,11 @@ fn best_alias(
     plan.reconnected_at(inventory, service, kept_staleness, is_interrupted: true),
   )
 
+  families = edited_families(service, findings)
   best = try suitable.min_by(alias => {
-    forces_restart =
-      alias.can_strand or verdicts.restart_reason(service, alias.staleness) is not none
+    forces_restart = alias.can_strand
+      or verdicts.restart_reason(service, alias.staleness) is not none
+      or families.any(family => targets.is_socket(family, alias.endpoint.host))
     reconnected_at = plan.reconnected_at(inventory, service, alias.staleness, is_interrupted: true)
     (forces_restart, max(soonest, reconnected_at))
   })
@@ -95,12 +98,30 @@ fn best_alias(
   best.endpoint
 }
 
+fn edited_families(service: Service, findings: [Finding]) -> List<Family> {
+  var families = List<Family>()
+  for at, connection in service.connections {
+    if findings[at].needs_edits() and connection.address is :parsed(target) {
+      families.push_unique(target.family)
+    }
+  }
+
+  families
+}
+
 fn with_edits(service: Service, findings: [Finding], alias: Endpoint) -> Service {
   connections = List.filled_by(findings.size, at => {
     connection = service.connections[at]
     if not findings[at].needs_edits() { return connection }
-    Connection { ..connection, address: :parsed(targets.Target { endpoints: [alias] }) }
+    Connection { ..connection, address: with_only(connection.address, alias) }
   })
 
   Service { ..service, connections }
+}
+
+// What a string is read as once `alias` is its only host, and no option overrides that.
+fn with_only(address: Address, alias: Endpoint) -> Address {
+  :parsed(target) = address else return address
+  if targets.is_socket(target.family, alias.host) { return :unparsed(:mysql_localhost) }
+  :parsed(Target { ..target, endpoints: [alias], overridden: [], has_override: false })
 }

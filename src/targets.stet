@@ -5,6 +5,8 @@ import ./hosts { Endpoint, Host }
 import ./splitter { Entry, Parts }
 
 pub data Target {
+  family: Family,
+
   // The hosts that are tried, in order.
   endpoints: List<Endpoint>,
 
@@ -158,6 +160,7 @@ fn target_of(parts: Parts) -> Target {
   overridden = Set.of(written).difference(Set.of(endpoints)).keys()
   prove every endpoint in written { endpoints.has(endpoint) or overridden.has(endpoint) }
   Target {
+    family,
     overridden,
     endpoints,
     has_override: parts.options.any(option => override_options.has(option.name)),
@@ -179,6 +182,11 @@ fn option_list(parts: Parts, name: Str) -> List<Text>? {
 }
 
 fn comma_separated(value: Str) -> List<Text> { value.split(',').map(item => copy item) }
+
+// The clients of MySQL and MariaDB don't look this name up.
+pub fn is_socket(family: Family, host: Host) -> Bool {
+  family == :mysql and host.name == "localhost"
+}
 
 // A single port serves every host, and an empty one stands for the default.
 fn pair_up(names: [Text], ports: [Text], family: Family) -> List<Endpoint> {
@@ -205,7 +213,7 @@ fn pair_up(names: [Text], ports: [Text], family: Family) -> List<Endpoint> {
 
     if name.starts_with("/") { fail Unparsed.set_elsewhere }
     host = Host.read(name) else fail Unparsed.bad_host
-    if family == :mysql and host.name == "localhost" { fail Unparsed.mysql_localhost }
+    if is_socket(family, host) { fail Unparsed.mysql_localhost }
     endpoints.push(Endpoint { host, port })
   }
 
