@@ -4,6 +4,7 @@ import json
 import ./helpers { Piece, password_of }
 import ./inventory
 import ./plan { Plan }
+import ./preparation
 import ./report
 
 // An alias only points to the names below it, so there are no loops.
@@ -11,7 +12,17 @@ type Name = top | middle | low | old_db | new_db | metrics | archive | stranger
 type Seconds = Int where 0 <= it <= 6
 type Pick = Int where 0 <= it <= 12
 
-data AliasDraft { before: Pick, after: Pick, also_after: Pick?, ttl: Seconds, is_floating: Bool }
+data AliasDraft {
+  before: Pick,
+  after: Pick,
+  also_after: Pick?,
+  ttl: Seconds,
+  lowest: Seconds?,
+  is_floating: Bool,
+}
+
+fn AliasDraft.lowest_ttl(self) -> Seconds? { min(try @lowest, @ttl) }
+
 data StringDraft { is_writer: Bool, first: Name, second: Name?, host_option: Name?, quirk: Pick }
 
 fn StringDraft.wants_standby(self) -> Bool { @quirk == 5 }
@@ -135,6 +146,7 @@ fn World.json(self, password: Str, option: Str? = none) -> Text {
     name = Name.all[at]
     """
       \{"name": "{@spelling(name)}", "ttl_seconds": {@aliases[at].ttl},
+       "lowest_ttl_seconds": {json.encode(@aliases[at].lowest_ttl())},
        "before": {@quoted(@answers(name, false))}, "after": {@quoted(@answers(name, true))}}
       """
   })
@@ -435,4 +447,174 @@ test "an escaped password makes no difference, wherever it is" (world: World, pa
   expected = world.report("plain")
   expect world.report(password.percent_encode()) == expected
   expect world.report(password.percent_encode(), "password") == expected
+}
+
+// The model of --prepare makes each edit in the inventory itself, and asks for the usual plan.
+data Prepared {
+  world: World,
+  ttl_lines: List<Text> = [],
+  edit_lines: List<Text> = [],
+  left_lines: List<Text> = [],
+  restarted: List<Int> = [],
+  longest_old_ttl: Int = 0,
+}
+
+fn World.needs_edit(self, string: StringDraft) -> Bool {
+  not @is_elsewhere(string) and not @works(string, long_after)
+}
+
+fn World.can_edit_beforehand(self, string: StringDraft) -> Bool {
+  machines = @ends(string.named(), -1).union(@ends(string.named(), long_after))
+  not string.uses_socket()
+    and not string.wants_standby()
+    and machines.all(machine => machine is :old_db | :new_db)
+    and @ends(string.dialed(), -1).has(:old_db)
+}
+
+fn World.is_suitable(self, name: Name) -> Bool {
+  @lookup(name, -1).keys() == [:old_db] and @lookup(name, long_after).keys() == [:new_db]
+}
+
+fn World.moved(self, service: Int, alias: Name) -> World {
+  var world = copy self
+  for edit slot in world.services[service].strings {
+    edit string = slot else continue
+    if @needs_edit(string) { string = string.with_only(alias) }
+  }
+
+  world
+}
+
+fn World.outcome(self, service: Int) -> plan.Outcome { @plan().outcomes["s{service}"] }
+
+// The services in the order of the report's table.
+fn World.table_order(self) -> List<Int> {
+  @plan().outcomes.keys().map(name => name[1..].to_int() else panic("it's numbered"))
+}
+
+fn Prepared.lower_ttls(edit self) {
+  for at in 0..3 {
+    name = Name.all[at]
+    ttl = @world.aliases[at].ttl
+    lowest = @world.aliases[at].lowest_ttl() else continue
+    if lowest == ttl or @world.answers(name, false) == @world.answers(name, true) { continue }
+    @ttl_lines.push("{@world.spelling(name)}: from {ttl}s to {lowest}s")
+    @longest_old_ttl = max(@longest_old_ttl, ttl)
+    @world.aliases[at].ttl = lowest
+  }
+}
+
+// Returns the reason if the service's edits are left.
+fn Prepared.move_edits(edit self, at: Int) -> Text? {
+  world = copy @world
+  strings = world.services[at].used().filter(string => world.needs_edit(string))
+  if strings.is_empty() { return none }
+  if not strings.all(string => world.can_edit_beforehand(string)) {
+    return "one of its edits can't be made beforehand"
+  }
+
+  suitable = Name.all.filter(name => world.is_suitable(name))
+  if suitable.is_empty() { return "no alias leads from the old primary to the new one" }
+  tried = suitable.map(name => (name, world.moved(at, name).outcome(at)))
+  followed = tried.filter(((_, outcome)) => outcome.restart_at is none)
+  (alias, best) =
+    followed.min_by(((_, outcome)) => outcome.back_at) else return "it would need a restart anyway"
+  if best.back_at > world.outcome(at).back_at { return "it would be back later" }
+
+  for string in strings {
+    options = if string.host_option is none {
+      ""
+    } else {
+      ", with no host, hostaddr or port option"
+    }
+
+    @edit_lines.push("env (s{at}): make {world.spelling(alias)}:5432 the only host{options}")
+  }
+
+  @restarted.push(at)
+  @world = world.moved(at, alias)
+  none
+}
+
+fn World.prepared(self) -> Prepared {
+  var prepared = Prepared { world: self }
+  prepared.lower_ttls()
+  for at in @table_order() {
+    if prepared.move_edits(at) is some(reason) { prepared.left_lines.push("s{at}: {reason}") }
+  }
+
+  prepared
+}
+
+fn Prepared.start_of(self, service: Int) -> Int {
+  @world.needs(service).map(needed => @end_of(needed)).max() else 0
+}
+
+fn Prepared.end_of(self, service: Int) -> Int {
+  @start_of(service) + (if @restarted.has(service) { @world.services[service].restart } else { 0 })
+}
+
+fn Prepared.restart_lines(self) -> List<Text> {
+  var lines = List<Text>()
+  for at in @restarted.sorted_by(service => @start_of(service)) {
+    awaited = @world.needs(at).filter(needed => @end_of(needed) > 0).map(needed => "s{needed}")
+    after = if awaited.is_empty() { "" } else { ", after {awaited.join(", ")}" }
+    lines.push("{lines.size + 1}. s{at} at {@start_of(at)}s{after}, with its edits")
+  }
+
+  lines
+}
+
+fn listed(title: Str, lines: [Text]) -> Text {
+  items = if lines.is_empty() { "  none\n" } else { lines.map(line => "  {line}\n").join("") }
+  "{title}\n{items}\n"
+}
+
+fn Prepared.report(self) -> Text {
+  wait = max(@longest_old_ttl, @restarted.map(at => @end_of(at)).max() else 0)
+  closing = if @ttl_lines.is_empty() and @edit_lines.is_empty() {
+    "There is nothing to do beforehand."
+  } else {
+    "Begin the switch no sooner than {wait}s after starting these steps."
+  }
+
+  listed("TTLs to lower beforehand", @ttl_lines)
+    + listed("Edits to make beforehand", @edit_lines)
+    + listed("Restarts to make beforehand", @restart_lines())
+    + listed("Edits left for the switch", @left_lines)
+    + "{closing}\n\n{@world.report("plain")}"
+}
+
+// Few random services can be moved, so here most reconnect, and begin with the old primary's name.
+fn World.with_direct_strings(self) -> World {
+  var world = copy self
+  for edit service in world.services {
+    service.reconnects = service.reconnects or service.restart > 1
+    edit first = service.strings[0] else continue
+    if first.quirk > 1 { first = first.with_only(:old_db) }
+    if first.quirk > 8 { service.strings[1] = none }
+  }
+
+  world
+}
+
+fn World.preparation(self, password: Str = "plain") -> preparation.Preparation {
+  preparation.make(inventory.parse(@json(password)))
+}
+
+test "the prepared report is the model's, and has the usual exit code" (drawn: World) {
+  for world in [drawn, drawn.with_direct_strings()] {
+    prepared = world.preparation("hunter2")
+    expect report.render_preparation(prepared) == world.prepared().report()
+    expect prepared.needs_edits() == world.plan().needs_edits()
+  }
+}
+
+test "no service's interruption is longer for being prepared" (drawn: World) {
+  for world in [drawn, drawn.with_direct_strings()] {
+    unprepared = world.plan()
+    for name, outcome in world.preparation().at_switch.outcomes {
+      expect outcome.back_at <= unprepared.outcomes[name].back_at
+    }
+  }
 }
