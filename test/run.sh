@@ -26,6 +26,10 @@ expect_exit 1 "$PROGRAM" "$example/inventory.json"
 diff "$example/report.txt" out
 test ! -s err
 
+expect_exit 1 "$PROGRAM" --prepare "$example/inventory.json"
+diff "$example/prepared.txt" out
+test ! -s err
+
 # Python refuses this password with an error that quotes it.
 sed 's/hunter#2/hunter℀2/' "$example/inventory.json" > odd.json
 expect_exit 1 "$PROGRAM" odd.json
