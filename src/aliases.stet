@@ -136,7 +136,24 @@ pub fn Aliases.new(take by_name: Map<Host, Alias>) -> Aliases {
   aliases
 }
 
+// Whether these have the same answers as `original`, and no TTL that's longer.
+pub spec fn Aliases.is_lowering_of(self, original: Aliases) -> Bool {
+  (every name, _ in @by_name { original.by_name.has(name) })
+    and every name, alias in original.by_name {
+      @by_name.get(name) is some(lowered)
+        and lowered.before == alias.before
+        and lowered.during == alias.during
+        and lowered.after == alias.after
+        and lowered.ttl_seconds <= alias.ttl_seconds
+    }
+}
+
 pub fn Aliases.with_lowered_ttls(self) -> Aliases {
+  claim result.is_lowering_of(self)
+  claim every name, alias in @by_name {
+    result.by_name.get(name)?.ttl_seconds == (alias.lower_ttl() else alias.ttl_seconds)
+  }
+
   var by_name = Map<Host, Alias>()
   for name, alias in @by_name {
     by_name[name] = Alias { ..alias, ttl_seconds: alias.lower_ttl() else alias.ttl_seconds }

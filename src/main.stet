@@ -52,7 +52,7 @@ fn main() -> u8 {
   gathered = inventory.parse(source) catch e { return complain(2, e.message) }
   if options.prepare {
     prepared = preparation.make(gathered)
-    return deliver(report.render_preparation(prepared), prepared.needs_edits())
+    return deliver(report.render_preparation(prepared), prepared.needs_edits)
   }
 
   predicted = plan.make(gathered)

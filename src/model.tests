@@ -606,7 +606,7 @@ test "the prepared report is the model's, and has the usual exit code" (drawn: W
   for world in [drawn, drawn.with_direct_strings()] {
     prepared = world.preparation("hunter2")
     expect report.render_preparation(prepared) == world.prepared().report()
-    expect prepared.needs_edits() == world.plan().needs_edits()
+    expect prepared.needs_edits == world.plan().needs_edits()
   }
 }
 

@@ -19,12 +19,30 @@ pub table Obstacle | reason: Str {
 // An alias that leads only to the old primary today, and only to the new one after the switch.
 pub data SuitableAlias { endpoint: Endpoint, staleness: Staleness, can_strand: Bool }
 
+pub spec fn is_safe_beforehand(switch: Switch, endpoint: Endpoint) -> Bool {
+  switch.only_reaches_old_primary_today(endpoint) and switch.only_reaches_new_primary(endpoint)
+}
+
+pub proof fn safety_ignores_ttls(lowered: Switch, original: Switch) {
+  require lowered.is_lowering_of(original)
+  claim every endpoint: Endpoint {
+    if is_safe_beforehand(lowered, endpoint) { is_safe_beforehand(original, endpoint) }
+  } by {
+    lowered.ends_alike(original, :before, endpoint)
+    lowered.ends_alike(original, :after, endpoint)
+    lowered.ends_alike(original, :before, original.databases.old_primary)
+    lowered.ends_alike(original, :after, original.databases.new_primary)
+  }
+}
+
 // They're in the inventory's order.
 pub fn suitable_aliases(switch: Switch) -> List<SuitableAlias> {
+  claim every alias in result { is_safe_beforehand(switch, alias.endpoint) }
+
   switch.aliases.by_name.filter_map((host, _) => {
     endpoint = Endpoint { host, port: switch.databases.old_primary.port }
     route = switch.route(endpoint)
-    if route.before != [:old_primary] or not route.ends_only_at(:new_primary) { return none }
+    if not (route.starts_only_at(:old_primary) and route.ends_only_at(:new_primary)) { return none }
     SuitableAlias { endpoint, staleness: route.staleness, can_strand: route.can_strand }
   })
 }
@@ -40,6 +58,17 @@ pub fn choose(
   unmoved: Outcome,
   earlier: Map<Label, Outcome>,
 ) -> Move {
+  proved require plan.are_consistent(earlier)
+  claim if succeeds {
+    any alias in suitable { alias.endpoint == result.alias }
+  }
+
+  claim if succeeds {
+    result.outcome.rank == earlier.size and result.outcome.restart_at is none
+  }
+
+  claim if succeeds { result.service.name == service.name }
+
   for at, finding in unmoved.findings {
     if finding.needs_edits() and not is_movable(service.connections[at], finding) {
       fail Obstacle.unmovable_edit
@@ -77,6 +106,10 @@ fn best_alias(
   findings: [Finding],
   earlier: Map<Label, Outcome>,
 ) -> Endpoint? {
+  claim if result is some(endpoint) {
+    any alias in suitable { alias.endpoint == endpoint }
+  }
+
   kept = findings.filter(finding => not finding.needs_edits())
   kept_staleness = Staleness.combine(kept.map(finding => finding.staleness))
 

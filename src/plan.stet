@@ -209,15 +209,49 @@ pub fn make(inventory: Inventory) -> Plan {
   }
 }
 
+spec fn restarts_if_edited(service: Service, outcome: Outcome) -> Bool {
+  start = outcome.restart_at else return outcome.findings.is_empty()
+  not outcome.findings.is_empty()
+    and start >= 0
+    and outcome.back_at == start + service.restart_seconds
+}
+
+// Each service with edits is listed once, takes a whole restart, and only starts when all that it
+// depends on are back, directly or not.
+pub spec fn restarts_each_edited_service(services: [Service], plan: Plan) -> Bool {
+  (every service in services {
+    plan.outcomes.get(service.name) is some(outcome) and restarts_if_edited(service, outcome)
+  })
+    and (every name: Label {
+      every needed: Label {
+        if depends_on(services, name, needed) { is_planned_after(plan.outcomes, name, needed) }
+      }
+    })
+    and lists_each_restart_once(plan.outcomes, plan.restarts)
+    and every at, restart in plan.restarts {
+      every other_at, other in plan.restarts {
+        if depends_on(services, restart.service, other.service) { other_at < at }
+      }
+    }
+}
+
 // Plans the restarts that come before the switch, with times from when they're started. `edits` has
 // a list for each service, which is empty unless that's edited beforehand.
 pub fn make_beforehand(inventory: Inventory, edits: [List<Finding>]) -> Plan {
+  claim restarts_each_edited_service(inventory.services, result)
+  claim every _, outcome in result.outcomes { edits.has(outcome.findings) }
+
   var outcomes = Map<Label, Outcome>()
   for at, service in inventory.services {
+    invariant every done in inventory.services[..at] {
+      outcomes.get(done.name) is some(outcome) and restarts_if_edited(done, outcome)
+    }
+
     if outcomes.has(service.name) { panic("the inventory has no two services of one name") }
     outcomes[service.name] = outcome_beforehand(service, edits[at], outcomes)
   }
 
+  proof follows_all_dependencies(inventory.services, outcomes)
   Plan {
     databases: inventory.switch.databases,
     promotion_seconds: inventory.promotion_seconds,
@@ -227,6 +261,12 @@ pub fn make_beforehand(inventory: Inventory, edits: [List<Finding>]) -> Plan {
 }
 
 fn outcome_beforehand(service: Service, edits: [Finding], earlier: Map<Label, Outcome>) -> Outcome {
+  proved require are_consistent(earlier)
+  claim restarts_if_edited(service, result)
+  claim every name in service.depends_on {
+    earlier.get(name) is some(needed) and comes_after(result, needed)
+  }
+
   wait = wait_for_dependencies(service, earlier)
   is_restarted = not edits.is_empty()
   Outcome {

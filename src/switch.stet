@@ -77,8 +77,30 @@ pub fn Switch.new(take databases: Databases, take aliases: Aliases) -> Switch {
   Switch { databases, aliases, old_machines, new_machines, other_machines }
 }
 
+pub spec fn Switch.is_lowering_of(self, original: Switch) -> Bool {
+  @aliases.is_lowering_of(original.aliases)
+    and @databases == original.databases
+    and @old_machines == original.old_machines
+    and @new_machines == original.new_machines
+    and @other_machines == original.other_machines
+}
+
 pub fn Switch.with_lowered_ttls(self) -> Switch {
-  Switch { ..self, aliases: @aliases.with_lowered_ttls() }
+  claim result.is_lowering_of(self)
+
+  aliases = @aliases.with_lowered_ttls()
+  proof aliases.leads_alike(@aliases)
+  Switch { ..self, aliases }
+}
+
+pub proof fn Switch.ends_alike(self, original: Switch, phase: Phase, endpoint: Endpoint) {
+  require @is_lowering_of(original)
+  claim every machine: Endpoint {
+    can_end_at(@aliases, phase, endpoint, machine)
+      == can_end_at(original.aliases, phase, endpoint, machine)
+  }
+
+  @aliases.leads_alike(original.aliases)
 }
 
 // Whether dialing `endpoint` can end at `machine`.
@@ -130,6 +152,17 @@ pub spec fn Switch.only_reaches_new_primary(self, endpoint: Endpoint) -> Bool {
       if can_end_at(@aliases, :after, endpoint, machine) {
         can_end_at(@aliases, :after, @databases.new_primary, machine)
           and not can_end_at(@aliases, :before, @databases.old_primary, machine)
+      }
+    }
+}
+
+// Whether dialing `endpoint` today ends somewhere, and whichever answers are given, that's the old
+// primary.
+pub spec fn Switch.only_reaches_old_primary_today(self, endpoint: Endpoint) -> Bool {
+  (any machine: Endpoint { can_end_at(@aliases, :before, endpoint, machine) })
+    and every machine: Endpoint {
+      if can_end_at(@aliases, :before, endpoint, machine) {
+        can_end_at(@aliases, :before, @databases.old_primary, machine)
       }
     }
 }
@@ -200,6 +233,7 @@ pub spec fn Switch.ever_leads_to(self, endpoint: Endpoint, server: Server) -> Bo
 pub fn Switch.route(self, endpoint: Endpoint) -> Route {
   claim if @knows(endpoint) { result.endpoint == endpoint } else { result.endpoint is none }
   claim result.before.has(:old_primary) == @led_to_old_primary(endpoint)
+  claim result.starts_only_at(:old_primary) == @only_reaches_old_primary_today(endpoint)
   claim result.after.has(:new_primary) == @can_reach_new_primary(endpoint)
   claim if result.ends_only_at(:other) { @only_reaches_others(endpoint) }
   claim result.staleness == @aliases.staleness(endpoint.host)
@@ -244,6 +278,11 @@ fn Switch.servers(self, phase: Phase, endpoint: Endpoint) -> List<Server> {
 
 pub fn Route.ever_ends_at(self, server: Server) -> Bool {
   @before.has(server) or @after.has(server)
+}
+
+// Whether the address leads to this server today, and to no other.
+pub fn Route.starts_only_at(self, server: Server) -> Bool {
+  @before.has(server) and @before.all(each => each == server)
 }
 
 // Whether the address leads to this server after the switch, and to no other.

@@ -1,4 +1,4 @@
-// Why `follow` finds exactly the hosts that a lookup leads to.
+// Why `follow` finds exactly the hosts that a lookup leads to, and why TTLs have no say in that.
 part of aliases
 
 spec fn Aliases.answers_are_in(self, phase: Phase, name: Host, hosts: Set<Host>) -> Bool {
@@ -49,5 +49,41 @@ proof fn Aliases.closed_set_is_complete(self, phase: Phase, start: Host, hosts: 
     }
   } by {
     @stays_in_closed_set(phase, start, hosts, steps.count)
+  }
+}
+
+proof fn Aliases.takes_same_steps(self, original: Aliases, phase: Phase, start: Host, steps: Int) {
+  require @is_lowering_of(original)
+  claim every end: Host {
+    @leads_in(phase, start, end, steps) == original.leads_in(phase, start, end, steps)
+  }
+
+  prove every name: Host { @answers(phase, name) == original.answers(phase, name) }
+
+  if steps > 0 { @takes_same_steps(original, phase, start, steps - 1) }
+}
+
+proof fn Aliases.leads_alike_from(self, original: Aliases, phase: Phase, start: Host, end: Host) {
+  require @is_lowering_of(original)
+  claim @leads_to(phase, start, end) == original.leads_to(phase, start, end)
+
+  prove every steps: Steps {
+    @leads_in(phase, start, end, steps.count) == original.leads_in(phase, start, end, steps.count)
+  } by {
+    @takes_same_steps(original, phase, start, steps.count)
+  }
+}
+
+// Lowering TTLs doesn't change where a lookup can lead.
+pub proof fn Aliases.leads_alike(self, original: Aliases) {
+  require @is_lowering_of(original)
+  claim every phase: Phase {
+    every start: Host {
+      every end: Host {
+        @leads_to(phase, start, end) == original.leads_to(phase, start, end)
+      }
+    }
+  } by {
+    @leads_alike_from(original, phase, start, end)
   }
 }
