@@ -30,8 +30,6 @@ pub proof fn safety_ignores_ttls(lowered: Switch, original: Switch) {
   } by {
     lowered.ends_alike(original, :before, endpoint)
     lowered.ends_alike(original, :after, endpoint)
-    lowered.ends_alike(original, :before, original.databases.old_primary)
-    lowered.ends_alike(original, :after, original.databases.new_primary)
   }
 }
 

@@ -58,8 +58,6 @@ proof fn Aliases.takes_same_steps(self, original: Aliases, phase: Phase, start: 
     @leads_in(phase, start, end, steps) == original.leads_in(phase, start, end, steps)
   }
 
-  prove every name: Host { @answers(phase, name) == original.answers(phase, name) }
-
   if steps > 0 { @takes_same_steps(original, phase, start, steps - 1) }
 }
 
