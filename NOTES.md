@@ -1,7 +1,7 @@
 # Notes
 
 ## Open questions
-- **Is an alias named `localhost` suitable for a MySQL or MariaDB string?** By where it leads, it can be. But those clients take that name for a socket, so the edited string wouldn't be safe. We pass it over for such a service, as an alias with which it would need a restart.
+- **May `ignored_options` hide an option that's known to choose the server?** Judged as if `host` weren't there, a writer at `db/shop?host=old` would be ready, against rule 1. Rules 3 and 6 to 9 can be broken that way too. We keep the rules, as set out below under `ignored_options`. Refusing those names would be simpler, but the ticket allows any name.
 
 ## Rules that must always hold
 1. A writer is called ready only if it can reach the new primary and can't fall back to the old one.
@@ -15,6 +15,8 @@
 9. An edit made beforehand is safe while the old primary still runs: the edited string leads only to the old primary today, and only to the new one after the switch.
 10. No service's interruption is longer with `--prepare` than without it.
 11. The switch never begins before every lowered alias's old TTL has run out and every service restarted beforehand is back, each after those it depends on.
+12. A string that has none of the options in `ignored_options` is judged as it would be with no list.
+13. An ignored option's value is never printed.
 
 ## Other rules
 - A remembered answer doesn't count as falling back. A writer is judged by where it goes once the old answers have expired.
@@ -43,14 +45,22 @@
 - Every machine that a primary's name leads to is taken to be that one server, so it mustn't be the name of a pool.
 - Hosts are compared without regard to case, a final dot or how an IP address is spelled, though one with leading zeros counts as a name. Search domains aren't applied, and a missing port is the scheme's default, whatever the service's environment says.
 - A string is unparsed if it has a space, a `#`, a stray `%`, an `@` other than the one before the host, a bracket in its user or password (or after `jdbc:`, a comma), or an option with no `=`. So is one that uses a socket or a service file, names no host, has a `hostaddr` that isn't an IP address, repeats an option that chooses the server, or is in libpq's `key=value` form.
-- A string is also unparsed if it has an option, a `+driver`, or a value of `target_session_attrs` or `targetServerType` that src/drivers.stet doesn't list for it. The values of options that don't choose the server aren't checked.
+- A string is also unparsed if it has an option, a `+driver`, or a value of `target_session_attrs` or `targetServerType` that src/drivers.stet doesn't list for it, unless that option is ignored. The values of options that don't choose the server aren't checked.
 - In a MySQL or MariaDB URL, `localhost` counts as a socket, as it does for their own clients.
 - The inventory is refused if it has an unknown field, a loop of aliases or of dependencies, a repeated alias or service, a `lowest_ttl_seconds` above its alias's `ttl_seconds`, a dependency that isn't listed, or a primary that's the same server as another of its databases. So is one whose `new_primary` leads to a standby today and to another machine after the switch, and one with a service name or location that looks as if it holds a password.
+
+With `ignored_options`:
+- An option's name is matched once it's percent-decoded.
+- A listed option that src/drivers.stet doesn't know is taken on trust, even if it does choose the server.
+- A listed `host`, `hostaddr` or `port` is ignored if the string needs an edit of its hosts anyway. That edit still ends "with no host, hostaddr or port option", since the option could undo it. It's also ignored if the connection gets the same prediction, edits and times with it as without, with today's TTLs and with the lowered ones. Otherwise the string is unparsed, with or without `--prepare`.
+- A listed `target_session_attrs` or `targetServerType` is ignored for a reader, whatever its value. A writer that only accepts a standby still stays behind.
+- Apart from a reader's two options above, one that's known to choose the server still leaves its string unparsed if it names a socket or a service file, is repeated, or has a value that can't be read.
 
 With `--prepare`:
 - Each alias whose own answers change is lowered to its `lowest_ttl_seconds`, if that's lower, whether or not a service uses it.
 - An edit can be made beforehand if its string is parsed and doesn't accept only a standby, each of its hosts, overridden or not, leads only to the two primaries before the switch and after, and a host that it dials can lead to the old primary today.
 - Such an edit makes a suitable alias the only host. That's one which, on the old primary's port, leads only to the old primary today and only to the new one afterward.
+- An alias named `localhost` is passed over for a service with a MySQL or MariaDB string to edit, as one with which it would need a restart. Those clients take that name for a socket.
 - Services are decided one by one, with the TTLs lowered and their dependencies already decided. A service's required edits all move to one alias, or are all left for the switch. Among the suitable aliases with which it needs no restart during the switch, it takes the one with the shortest interruption as printed, and on a tie the first listed.
 - Its edits are left for the first of these reasons that applies: one can't be made beforehand, no alias is suitable, it would need a restart anyway, or it would be back later than if they were left. An equal time is good enough.
 - Each service that's edited beforehand is restarted beforehand. Those restarts are timed, ordered and worded like the switch's, but count from 0s and wait only for dependencies, direct or not.
