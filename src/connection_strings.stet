@@ -12,6 +12,8 @@ pub ConnectionString is Shown, FromText {
   fn read(text: Str) -> ConnectionString? { ConnectionString { url: text } }
 }
 
-pub fn ConnectionString.target(self) -> Target { targets.parse(@url) }
+pub fn ConnectionString.target(self, left_out: Set<Text>) -> Target {
+  targets.parse(@url, left_out)
+}
 
 expect ConnectionString.read("postgres://u:hunter2@db")?.text() == "a connection string"

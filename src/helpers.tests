@@ -57,7 +57,7 @@ pub fn sample_switch() -> Switch {
 // The address is what follows the password in a URL, such as db:5432/shop.
 pub fn connection(role: Role, address: Str) -> Connection {
   url = ConnectionString.read("postgres://app:hunter2@{address}") else panic("any text is one")
-  Connection { location: ".env:1", role, address: inventory.address_of(url) }
+  Connection { location: ".env:1", role, address: inventory.address_of(url, left_out: Set()) }
 }
 
 // A service that reconnects and keeps no answers of its own.

@@ -6,6 +6,7 @@ import json { Json }
 import ./aliases { Alias, AliasLoop, Aliases, Answers }
 import ./connection_strings { ConnectionString }
 import ./hosts { Endpoint, Host }
+import ./ignored_options { OptionName }
 import ./switch { Databases, SameServer, StandbyMoves, Switch }
 import ./targets { Target, Unparsed }
 
@@ -86,6 +87,7 @@ data InventoryFile is Json {
   other_databases: List<Endpoint> = [],
   promotion_seconds: u32,
   aliases: List<AliasEntry> = [],
+  ignored_options: List<OptionName> = [],
   services: List<ServiceEntry>,
 }
 
@@ -113,10 +115,12 @@ pub fn parse(source: [u8]) -> Inventory {
     fail BadInventory { message: describe_json_error(e) }
   }
 
+  listed = file.ignored_options.map(name => name.lower_ascii())
+  left_out = Set.of(listed.filter(name => not targets.chooses_server(name)))
   Inventory {
     switch: switch_of(file),
     promotion_seconds: file.promotion_seconds,
-    services: in_dependency_order(file.services.map(service_of)),
+    services: in_dependency_order(file.services.map(entry => service_of(entry, left_out))),
   }
 }
 
@@ -164,7 +168,7 @@ fn switch_of(file: InventoryFile) -> Switch {
   }
 }
 
-fn service_of(entry: ServiceEntry) -> Service {
+fn service_of(entry: ServiceEntry, left_out: Set<Text>) -> Service {
   Service {
     name: entry.name,
     depends_on: entry.depends_on,
@@ -174,13 +178,13 @@ fn service_of(entry: ServiceEntry) -> Service {
     connections: entry.connections.map(connection => Connection {
       location: connection.location,
       role: connection.role,
-      address: address_of(connection.url),
+      address: address_of(connection.url, left_out),
     }),
   }
 }
 
-pub fn address_of(url: ConnectionString) -> Address {
-  :parsed(url.target() catch problem { return :unparsed(problem) })
+pub fn address_of(url: ConnectionString, left_out: Set<Text>) -> Address {
+  :parsed(url.target(left_out) catch problem { return :unparsed(problem) })
 }
 
 fn in_dependency_order(take services: List<Service>) -> List<Service> {

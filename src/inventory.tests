@@ -125,3 +125,23 @@ test "a label can't be blank, or add a line to the report" {
   expect complaint("web", " ") == "services[0].name: can't be blank"
   expect complaint("web", `web\n  2. api`) == "services[0].name: can't have control characters"
 }
+
+fn complaint_about_ignoring(entries: Str) -> Text {
+  complaint(`"services"`, "\"ignored_options\": [{entries}], \"services\"")
+}
+
+test "the ignored options may be none, repeated or unused" {
+  expect complaint_about_ignoring(each("", `"a", "A", "a"`, `"azAZ09_-."`, `"host"`)) == "accepted"
+}
+
+test "an ignored option that isn't a name is refused, and isn't repeated" {
+  entry = each("", " ", "a b", "a\n", "password=hunter2", "a,b", "a%62", "host[]", "é", "٣")
+  expect complaint_about_ignoring("\"a\", {json.quote(entry)}")
+    == "ignored_options[1]: must be one or more ASCII letters, digits, underscores, hyphens or dots"
+}
+
+test "so is one that isn't a string" {
+  expect complaint_about_ignoring("null") == "ignored_options[0]: is null"
+  expect complaint_about_ignoring(each("600", "true", `["hunter2"]`, `{"hunter2": 1}`))
+    == "ignored_options[0]: must be a string"
+}

@@ -31,7 +31,7 @@ pub table Unparsed | remedy: Str {
   repeated_option  | "give each option that chooses the server only once"
   set_elsewhere    | "name the host in the URL, in place of a socket, a service file or a default"
   mysql_localhost  | "write the host as an IP address, since some drivers take it for a socket"
-  unknown_option   | "make sure that no unusual option chooses the server, leave those out of the inventory"
+  unknown_option   | "make sure that no unusual option chooses the server, list those in ignored_options"
 }
 
 const override_options: List<Str> = ["host", "hostaddr", "port"]
@@ -78,9 +78,17 @@ spec fn hides_no_host(parts: Parts, family: Family, target: Target) -> Bool {
     and every name in parts.other_option_names { drivers.harmless_options.has(name) }
 }
 
-pub fn parse(url: Str) -> Target {
+// Whether the option is known to have a say in which server a driver ends up on.
+pub fn chooses_server(name: Str) -> Bool {
+  override_options.has(name) or session_options.has(name) or drivers.redirecting_options.has(name)
+}
+
+// Reads the string as if it had none of the `left_out` options, whose names are in lower case.
+pub fn parse(url: Str, left_out: Set<Text> = Set()) -> Target {
   claim if succeeds {
-    any splitter.split(given, _) returned split { given == url and result == target_of(split) }
+    any splitter.split(given, _) returned split {
+      given == url and result == target_of(without(split, left_out))
+    }
   }
 
   parts = splitter.split(url, override_options + session_options) catch problem {
@@ -91,7 +99,13 @@ pub fn parse(url: Str) -> Target {
     }
   }
 
-  target_of(parts)
+  target_of(without(parts, left_out))
+}
+
+fn without(take parts: Parts, names: Set<Text>) -> Parts {
+  parts.options.retain(option => not names.has(option.name))
+  parts.other_option_names.retain(name => not names.has(name))
+  parts
 }
 
 fn target_of(parts: Parts) -> Target {
