@@ -6,7 +6,7 @@ import json { Json }
 import ./aliases { Alias, AliasLoop, Aliases, Answers }
 import ./connection_strings { ConnectionString }
 import ./hosts { Endpoint, Host }
-import ./ignored_options { OptionName }
+import ./ignored_options { IgnoredOptions, OptionName }
 import ./switch { Databases, SameServer, StandbyMoves, Switch }
 import ./targets { Target, Unparsed }
 
@@ -115,12 +115,12 @@ pub fn parse(source: [u8]) -> Inventory {
     fail BadInventory { message: describe_json_error(e) }
   }
 
-  listed = file.ignored_options.map(name => name.lower_ascii())
-  left_out = Set.of(listed.filter(name => not targets.chooses_server(name)))
+  switch = switch_of(file)
+  ignored = IgnoredOptions.new(file.ignored_options, switch)
   Inventory {
-    switch: switch_of(file),
+    switch,
     promotion_seconds: file.promotion_seconds,
-    services: in_dependency_order(file.services.map(entry => service_of(entry, left_out))),
+    services: in_dependency_order(file.services.map(entry => service_of(entry, ignored))),
   }
 }
 
@@ -168,19 +168,21 @@ fn switch_of(file: InventoryFile) -> Switch {
   }
 }
 
-fn service_of(entry: ServiceEntry, left_out: Set<Text>) -> Service {
-  Service {
+fn service_of(entry: ServiceEntry, ignored: IgnoredOptions) -> Service {
+  service = Service {
     name: entry.name,
     depends_on: entry.depends_on,
     restart_seconds: entry.restart_seconds,
     reconnects: entry.reconnects,
     dns_cache: entry.dns_cache_seconds,
-    connections: entry.connections.map(connection => Connection {
-      location: connection.location,
-      role: connection.role,
-      address: address_of(connection.url, left_out),
-    }),
+    connections: [],
   }
+
+  connections = entry.connections.map(connection => {
+    ignored.read_connection(service, connection.location, connection.role, connection.url)
+  })
+
+  Service { ..service, connections }
 }
 
 pub fn address_of(url: ConnectionString, left_out: Set<Text>) -> Address {

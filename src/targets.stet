@@ -32,10 +32,11 @@ pub table Unparsed | remedy: Str {
   set_elsewhere    | "name the host in the URL, in place of a socket, a service file or a default"
   mysql_localhost  | "write the host as an IP address, since some drivers take it for a socket"
   unknown_option   | "make sure that no unusual option chooses the server, list those in ignored_options"
+  hidden_server    | "an ignored option chooses its server, so take that out of the string or out of ignored_options"
 }
 
 const override_options: List<Str> = ["host", "hostaddr", "port"]
-const session_options: List<Str> = ["target_session_attrs", "targetservertype"]
+pub const session_options: List<Str> = ["target_session_attrs", "targetservertype"]
 
 // The items of an option's value, or `otherwise` if the string doesn't have that option.
 spec fn listed(parts: Parts, name: Str, otherwise: [Text]) -> [Text] {
