@@ -208,9 +208,10 @@ test "a ready service can't be left on a server that its string no longer leads 
 }
 
 // The world once the required edits are made. A socket may be replaced by any name.
-fn World.edited(self, socket_replacement: Name) -> World {
+fn World.edited(self, socket_replacement: Name) -> World { @edited_as(@plan(), socket_replacement) }
+
+fn World.edited_as(self, predicted: Plan, socket_replacement: Name) -> World {
   var world = copy self
-  predicted = @plan()
   for at in 0..4 {
     var findings = predicted.outcomes["s{at}"].findings.reversed()
     for edit slot in world.services[at].strings {
@@ -238,9 +239,8 @@ fn StringDraft.with_only(self, first: Name) -> StringDraft {
   StringDraft { ..self, first, second: none, host_option: none }
 }
 
-fn World.expect_no_old_answers(self, socket_replacement: Name) {
-  predicted = @plan()
-  for at, draft in @edited(socket_replacement).services {
+fn World.expect_no_old_answers(self, predicted: Plan, socket_replacement: Name) {
+  for at, draft in @edited_as(predicted, socket_replacement).services {
     outcome = predicted.outcomes["s{at}"]
     for string in draft.used() {
       for name in string.named() {
@@ -271,8 +271,9 @@ test "no service is given an old answer once it has restarted or is said to be b
   world: World,
   socket_replacement: Name,
 ) {
-  world.expect_no_old_answers(socket_replacement)
-  world.edited(:new_db).expect_no_old_answers(socket_replacement)
+  for tried in [world, world.edited(:new_db)] {
+    tried.expect_no_old_answers(tried.plan(), socket_replacement)
+  }
 }
 
 // The aliases that change, among those that the names lead through after the switch.
@@ -617,4 +618,70 @@ test "no service's interruption is longer for being prepared" (drawn: World) {
       expect outcome.back_at <= unprepared.outcomes[name].back_at
     }
   }
+}
+
+fn ignoring(names: [Text], source: Str) -> inventory.Inventory {
+  field = "\"ignored_options\": {json.encode(names)}"
+  inventory.parse(source.replace(`"services"`, "{field}, \"services\""))
+}
+
+// The reports without --prepare and with it, and whether the exit code is 1.
+fn all_output(gathered: inventory.Inventory) -> (Text, Text, Bool) {
+  prepared = preparation.make(gathered)
+  (report.render(plan.make(gathered)), report.render_preparation(prepared), prepared.needs_edits)
+}
+
+test "an ignored option makes no difference, whatever its value" (world: World, value: Text) {
+  source = world.json(value.percent_encode(), "Max_Age")
+  expect all_output(ignoring(["mAX_aGE", each("unused", "hostaddr")], source))
+    == all_output(inventory.parse(world.json("plain")))
+}
+
+test "nor does ignoring options that no string has" (world: World) {
+  source = world.json("plain", each("password", "max_age"))
+  names: List<Text> = ["max", "max_ages", "hostaddr", "targetServerType", "socket"]
+  expect all_output(ignoring(names, source)) == all_output(inventory.parse(source))
+}
+
+// The model's drivers obey these options, whether or not the inventory ignores them.
+fn World.ignoring_every_option(self) -> inventory.Inventory {
+  ignoring(["host", "port", "target_session_attrs", "localSocket"], @json("plain"))
+}
+
+fn World.expect_safe(self, predicted: Plan, socket_replacement: Name) {
+  @expect_no_old_answers(predicted, socket_replacement)
+  for at, draft in @services {
+    for index, string in draft.used() {
+      if predicted.outcomes["s{at}"].findings[index].needs_edits() { continue }
+
+      // No rule stops a reader's wish for a standby from being ignored.
+      quirk = if string.wants_standby() and not string.is_writer { 0 } else { string.quirk }
+      expect @is_elsewhere(string) or @works(StringDraft { ..string, quirk }, long_after)
+    }
+  }
+}
+
+test "ignoring the options that choose the server hides no edit and no old answer" (
+  world: World,
+  socket_replacement: Name,
+) {
+  world.expect_safe(plan.make(world.ignoring_every_option()), socket_replacement)
+}
+
+test "nor does it once the steps beforehand are done" (drawn: World, socket_replacement: Name) {
+  gathered = drawn.ignoring_every_option()
+  prepared = preparation.make(gathered)
+
+  // The plan beforehand lists only the strings that it edits, so this puts them among the others.
+  var steps = plan.make(gathered)
+  for name, outcome in prepared.beforehand.outcomes {
+    var edits = outcome.findings.reversed()
+    for edit finding in steps.outcomes[name].findings {
+      if finding.needs_edits() { finding.faults = edits.pop()?.faults else [] }
+    }
+  }
+
+  var done = Prepared { world: drawn.edited_as(steps, socket_replacement) }
+  done.lower_ttls()
+  done.world.expect_safe(prepared.at_switch, socket_replacement)
 }
