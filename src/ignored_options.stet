@@ -71,8 +71,33 @@ pub fn IgnoredOptions.read_connection(
   safeguard.checked(service, target, deployed: Connection { location, role, address })
 }
 
+// A finding that asks for no edit is true of the string as it's deployed.
+spec fn hides_nothing(switch: Switch, finding: Finding, deployed: Connection) -> Bool {
+  if finding.faults.is_empty() {
+    verdicts.outlasts_old_answers(switch, deployed, finding, :named, finding.staleness.named)
+      and verdicts.outlasts_old_answers(
+        switch, deployed, finding, :floating, finding.staleness.floating,
+      )
+      and if finding.verdict == :unaffected {
+        verdicts.is_for_other_databases(switch, deployed)
+      } else if deployed.role == :writer {
+        verdicts.is_safe_to_write(switch, deployed)
+      } else {
+        verdicts.has_way_to_new_primary(switch, deployed)
+      }
+  }
+}
+
 // `trimmed` has none of the listed options, and `deployed` keeps those that aren't trusted.
 fn Safeguard.checked(self, service: Service, trimmed: Target, deployed: Connection) -> Connection {
+  claim hides_nothing(@today, verdicts.judge(@today, service, result), deployed)
+  claim hides_nothing(@lowered, verdicts.judge(@lowered, service, result), deployed)
+
+  // No host or port comes from a listed option, so none of those can be printed.
+  claim if result.address is :parsed(kept) {
+    kept.endpoints == trimmed.endpoints and kept.overridden == trimmed.overridden
+  }
+
   in_doubt = Connection { ..deployed, address: :unparsed(:hidden_server) }
   actual = match deployed.address {
     :parsed(target) => target
@@ -100,6 +125,10 @@ fn Safeguard.checked(self, service: Service, trimmed: Target, deployed: Connecti
 
 // It can if an edit replaces its hosts anyway, or if the findings only differ in the hosts listed.
 fn can_stand_in(switch: Switch, service: Service, shown: Connection, deployed: Connection) -> Bool {
+  claim if result {
+    hides_nothing(switch, verdicts.judge(switch, service, shown), deployed)
+  }
+
   finding = verdicts.judge(switch, service, shown)
   actual = verdicts.judge(switch, service, deployed)
   finding.faults.any(fault => fault is :wrong_hosts(_))

@@ -2,7 +2,7 @@
 import addr
 import ./drivers { Family }
 import ./hosts { Endpoint, Host }
-import ./splitter { Entry, Parts }
+import ./splitter { Entry, Parts, QueryOption }
 
 pub data Target {
   family: Family,
@@ -104,6 +104,16 @@ pub fn parse(url: Str, left_out: Set<Text> = Set()) -> Target {
 }
 
 fn without(take parts: Parts, names: Set<Text>) -> Parts {
+  claim result.scheme == old parts.scheme and result.entries == old parts.entries
+  claim every option: QueryOption {
+    result.options.has(option) == ((old parts.options).has(option) and not names.has(option.name))
+  }
+
+  claim every name: Text {
+    result.other_option_names.has(name)
+      == ((old parts.other_option_names).has(name) and not names.has(name))
+  }
+
   parts.options.retain(option => not names.has(option.name))
   parts.other_option_names.retain(name => not names.has(name))
   parts

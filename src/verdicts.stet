@@ -82,7 +82,7 @@ pub spec fn is_safe_to_write(switch: Switch, connection: Connection) -> Bool {
 }
 
 // A driver that ignores an option dials the overridden hosts, so each of those needs a way too.
-spec fn has_way_to_new_primary(switch: Switch, connection: Connection) -> Bool {
+pub spec fn has_way_to_new_primary(switch: Switch, connection: Connection) -> Bool {
   connection.address is :parsed(target)
     and not target.refuses_primary
     and (any endpoint in target.endpoints { switch.can_reach_new_primary(endpoint) })
