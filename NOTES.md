@@ -1,7 +1,7 @@
 # Notes
 
 ## Open questions
-- **May `ignored_options` hide an option that's known to choose the server?** Judged as if `host` weren't there, a writer at `db/shop?host=old` would be ready, against rule 1. Rules 3 and 6 to 9 can be broken that way too. We keep the rules, as set out below under `ignored_options`. Refusing those names would be simpler, but the ticket allows any name.
+- **May `ignored_options` hide an option that's known to choose the server?** Judged as if `host` weren't there, a writer at `db/shop?host=old` would be ready, against rule 1. Rules 3 and 6 to 9 can be broken that way too. We keep the rules, as set out below under `ignored_options`. That errs on the safe side in a few more cases: a reader at `db/shop?host=old` is unknown too, as is a string that repeats `port`, and an edit of the hosts asks to remove even a harmless `port`. Refusing those names would be simpler, but the ticket allows any name.
 
 ## Rules that must always hold
 1. A writer is called ready only if it can reach the new primary and can't fall back to the old one.
