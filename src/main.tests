@@ -1211,3 +1211,28 @@ test "a writer that only accepts a standby stays behind, whatever is ignored" wi
     expect not result.stdout.contains("read-only")
   })
 }
+
+fn refusal_to_ignore(at: Int) -> CommandResult {
+  refusal("ignored_options[{at}]: that option chooses the server, so it can't be ignored")
+}
+
+test "a writer isn't moved off the database that a listed option names" with scenarios {
+  (name, option) = each(("host", "host=metrics"), ("port", "port=5433"))
+  source = ignoring([name], [service_json("web", [writer("pg-a/shop?{option}")])])
+  with_tool(() => {
+    expect run_command("--prepare", input: source) == refusal_to_ignore(0)
+  })
+}
+
+test "a reader's wish for a standby can't be ignored" with scenarios {
+  view = service_json("view", [reader("pg-b/shop?target_session_attrs=standby&conn_max_age=60")])
+  with_tool(() => {
+    expect run_on(ignoring(["conn_max_age", "Target_Session_Attrs"], [view]))
+      == refusal_to_ignore(1)
+  })
+}
+
+test "an option that chooses the server is refused even if no string has it" with scenarios {
+  source = ignoring(["service"], [service_json("web", [writer("db/shop")])])
+  with_tool(() => { expect run_on(source) == refusal_to_ignore(0) })
+}
