@@ -643,6 +643,18 @@ test "nor does ignoring options that no string has" (world: World) {
   expect all_output(ignoring(names, source)) == all_output(inventory.parse(source))
 }
 
+// Apart from the password, each of a World's options chooses the server.
+test "no list that's accepted changes the report on such options" (world: World) {
+  name = each("host", "port", "target_session_attrs", "localSocket", "password")
+  source = world.json("plain", "password")
+  gathered = ignoring([name], source) catch _ {
+    expect name != "password"
+    return
+  }
+
+  expect all_output(gathered) == all_output(inventory.parse(source))
+}
+
 // The model's drivers obey these options, whether or not the inventory ignores them.
 fn World.ignoring_every_option(self) -> inventory.Inventory {
   ignoring(["host", "port", "target_session_attrs", "localSocket"], @json("plain"))

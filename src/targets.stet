@@ -76,7 +76,17 @@ spec fn hides_no_host(parts: Parts, family: Family, target: Target) -> Bool {
     and (every at, host in listed(parts, "host", []) {
       host == "" or target.has(endpoint_of(host, port_at(ports, at), family))
     })
-    and every name in parts.other_option_names { drivers.harmless_options.has(name) }
+}
+
+// Whether `target` is where a driver goes that obeys every option known to choose the server.
+spec fn obeys_options(parts: Parts, target: Target) -> Bool {
+  drivers.family_of(parts.scheme) is some(family)
+    and dials_as_libpq_does(parts, family, target)
+    and hides_no_host(parts, family, target)
+    and (every name in parts.other_option_names { not drivers.redirecting_options.has(name) })
+    and target.refuses_primary == any option in parts.options {
+      session_options.has(option.name) and drivers.standby_only_values.has(option.value)
+    }
 }
 
 // Whether the option is known to have a say in which server a driver ends up on.
@@ -90,6 +100,11 @@ pub fn parse(url: Str, left_out: Set<Text> = Set()) -> Target {
     any splitter.split(given, _) returned split {
       given == url and result == target_of(without(split, left_out))
     }
+  }
+
+  // The driver is given the whole string, whatever is left out here.
+  claim if succeeds {
+    any splitter.split(given, _) returned split { given == url and obeys_options(split, result) }
   }
 
   parts = splitter.split(url, override_options + session_options) catch problem {
@@ -120,21 +135,14 @@ fn without(take parts: Parts, names: Set<Text>) -> Parts {
 }
 
 fn target_of(parts: Parts) -> Target {
+  claim if succeeds { obeys_options(parts, result) }
   claim if succeeds {
-    drivers.family_of(parts.scheme) is some(known)
-      and dials_as_libpq_does(parts, known, result)
-      and hides_no_host(parts, known, result)
+    every name in parts.other_option_names { drivers.harmless_options.has(name) }
   }
 
   // libpq doesn't look a hostaddr up, so a name there leads nowhere.
   claim if succeeds {
     every host in listed(parts, "hostaddr", []) { addr.parse(host) is not none }
-  }
-
-  claim if succeeds {
-    result.refuses_primary == any option in parts.options {
-      session_options.has(option.name) and drivers.standby_only_values.has(option.value)
-    }
   }
 
   family = drivers.family_of(parts.scheme) else fail Unparsed.unknown_scheme
