@@ -1,8 +1,5 @@
 # Notes
 
-## Open questions
-- **May `ignored_options` hide an option that's known to choose the server?** Judged as if `host` weren't there, a writer at `db/shop?host=old` would be ready, against rule 1. Rules 3 and 6 to 9 can be broken that way too. We keep the rules, as set out below under `ignored_options`. That errs on the safe side in a few more cases: a reader at `db/shop?host=old` is unknown too, as is a string that repeats `port`, and an edit of the hosts asks to remove even a harmless `port`. Refusing those names would be simpler, but the ticket allows any name.
-
 ## Rules that must always hold
 1. A writer is called ready only if it can reach the new primary and can't fall back to the old one.
 2. A service restarts only after those it depends on are back.
@@ -17,6 +14,7 @@
 11. The switch never begins before every lowered alias's old TTL has run out and every service restarted beforehand is back, each after those it depends on.
 12. A string that has none of the options in `ignored_options` is judged as it would be with no list.
 13. An ignored option's value is never printed.
+14. Listing an option never hides one that the command knows to choose the server.
 
 ## Other rules
 - A remembered answer doesn't count as falling back. A writer is judged by where it goes once the old answers have expired.
@@ -52,9 +50,6 @@
 With `ignored_options`:
 - An option's name is matched once it's percent-decoded.
 - A listed option that src/drivers.stet doesn't know is taken on trust, even if it does choose the server.
-- A listed `host`, `hostaddr` or `port` is ignored if the string needs an edit of its hosts anyway. That edit still ends "with no host, hostaddr or port option", since the option could undo it. It's also ignored if the connection gets the same prediction, edits and times with it as without, with today's TTLs and with the lowered ones. Otherwise the string is unparsed, with or without `--prepare`.
-- A listed `target_session_attrs` or `targetServerType` is ignored for a reader, whatever its value. A writer that only accepts a standby still stays behind.
-- Apart from a reader's two options above, one that's known to choose the server still leaves its string unparsed if it names a socket or a service file, is repeated, or has a value that can't be read.
 
 With `--prepare`:
 - Each alias whose own answers change is lowered to its `lowest_ttl_seconds`, if that's lower, whether or not a service uses it.

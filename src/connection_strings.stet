@@ -1,5 +1,6 @@
 // Keeps a connection string's text from the code that reads the inventory, so that no refusal can
 // quote it.
+import ./ignored_options { IgnoredOptions }
 import ./targets { Target }
 
 pub type ConnectionString { url: Text }
@@ -12,8 +13,8 @@ pub ConnectionString is Shown, FromText {
   fn read(text: Str) -> ConnectionString? { ConnectionString { url: text } }
 }
 
-pub fn ConnectionString.target(self, left_out: Set<Text>) -> Target {
-  targets.parse(@url, left_out)
+pub fn ConnectionString.target(self, ignored: IgnoredOptions) -> Target {
+  targets.parse(@url, ignored)
 }
 
 expect ConnectionString.read("postgres://u:hunter2@db")?.text() == "a connection string"

@@ -2,6 +2,7 @@
 import ./aliases { Alias, Aliases }
 import ./connection_strings { ConnectionString }
 import ./hosts { Endpoint, Host }
+import ./ignored_options { IgnoredOptions }
 import ./inventory { Connection, Role, Service }
 import ./switch { Databases, Switch }
 
@@ -57,7 +58,11 @@ pub fn sample_switch() -> Switch {
 // The address is what follows the password in a URL, such as db:5432/shop.
 pub fn connection(role: Role, address: Str) -> Connection {
   url = ConnectionString.read("postgres://app:hunter2@{address}") else panic("any text is one")
-  Connection { location: ".env:1", role, address: inventory.address_of(url, left_out: Set()) }
+  Connection {
+    location: ".env:1",
+    role,
+    address: inventory.address_of(url, IgnoredOptions.new([])),
+  }
 }
 
 // A service that reconnects and keeps no answers of its own.

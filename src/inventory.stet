@@ -116,7 +116,7 @@ pub fn parse(source: [u8]) -> Inventory {
   }
 
   switch = switch_of(file)
-  ignored = IgnoredOptions.new(file.ignored_options, switch)
+  ignored = IgnoredOptions.new(file.ignored_options)
   Inventory {
     switch,
     promotion_seconds: file.promotion_seconds,
@@ -169,24 +169,22 @@ fn switch_of(file: InventoryFile) -> Switch {
 }
 
 fn service_of(entry: ServiceEntry, ignored: IgnoredOptions) -> Service {
-  service = Service {
+  Service {
     name: entry.name,
     depends_on: entry.depends_on,
     restart_seconds: entry.restart_seconds,
     reconnects: entry.reconnects,
     dns_cache: entry.dns_cache_seconds,
-    connections: [],
+    connections: entry.connections.map(connection => Connection {
+      location: connection.location,
+      role: connection.role,
+      address: address_of(connection.url, ignored),
+    }),
   }
-
-  connections = entry.connections.map(connection => {
-    ignored.read_connection(service, connection.location, connection.role, connection.url)
-  })
-
-  Service { ..service, connections }
 }
 
-pub fn address_of(url: ConnectionString, left_out: Set<Text>) -> Address {
-  :parsed(url.target(left_out) catch problem { return :unparsed(problem) })
+pub fn address_of(url: ConnectionString, ignored: IgnoredOptions) -> Address {
+  :parsed(url.target(ignored) catch problem { return :unparsed(problem) })
 }
 
 fn in_dependency_order(take services: List<Service>) -> List<Service> {

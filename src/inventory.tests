@@ -131,7 +131,19 @@ fn complaint_about_ignoring(entries: Str) -> Text {
 }
 
 test "the ignored options may be none, repeated or unused" {
-  expect complaint_about_ignoring(each("", `"a", "A", "a"`, `"azAZ09_-."`, `"host"`)) == "accepted"
+  expect complaint_about_ignoring(each("", `"a", "A", "a"`, `"azAZ09_-."`, `"hosts"`)) == "accepted"
+}
+
+const choosing_options = """
+  host hostaddr port target_session_attrs targetServerType service socket socketPath socketFactory
+  localSocket unix_sock unix_socket pipe cloudSqlInstance PGHOST PGPORT
+  """
+
+test "one that chooses the server is refused in any case, and isn't repeated" {
+  name = each(choosing_options.words().list())
+  entry = each("{name}", name.lower_ascii(), name.upper_ascii())
+  expect complaint_about_ignoring("\"a\", \"{entry}\"")
+    == "ignored_options[1]: that option chooses the server, so it can't be ignored"
 }
 
 test "an ignored option that isn't a name is refused, and isn't repeated" {

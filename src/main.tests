@@ -1137,81 +1137,6 @@ test "an ignored option that's listed with its value is refused" with scenarios 
   })
 }
 
-fn run_ignoring(names: Str, string: Use, arguments: Str) -> CommandResult {
-  listed = names.words().map(name => copy name)
-  run_command(arguments, input: ignoring(listed, [service_json("web", [string])]))
-}
-
-const choosing_options: Str = "HOST hostaddr port service target_session_attrs targetServerType"
-
-test "an option that chooses the server is ignored where that hides nothing" with scenarios {
-  (string, option) = each(
-    (writer("db/shop"), "port=5432"),
-    (writer("db/shop"), "host=pg-b"),
-    (writer("db/shop"), "target_session_attrs=read-write"),
-    (writer("metrics/stats"), "targetServerType=secondary"),
-    (reader("pg-b/shop"), "target_session_attrs=standby&target_session_attrs=hunter"),
-  )
-
-  arguments = each("", "--prepare")
-  with_tool(() => {
-    expect run_ignoring(choosing_options, Use { ..string, url: "{string.url}?{option}" }, arguments)
-      == run_ignoring("", string, arguments)
-  })
-}
-
-test "a string is unknown if an ignored option would hide where it leads, or when" with scenarios {
-  (string, problem) = each(
-    (writer("db/shop?host=pg-a"), Unparsed.hidden_server),
-    (writer("db/shop?hostaddr=10.0.1.10"), Unparsed.hidden_server),
-    (writer("db/shop?port=6432"), Unparsed.hidden_server),
-    (writer("metrics/shop?host=pg-a"), Unparsed.hidden_server),
-    (writer("pg-b/shop?host=db"), Unparsed.hidden_server),
-    (writer("db/shop?targetServerType=SECONDARY"), Unparsed.hidden_server),
-    (reader("pg-a,pg-b/shop?host=pg-b&port=5432"), Unparsed.hidden_server),
-    (writer("db/shop?host=db&host=pg-a"), Unparsed.repeated_option),
-    (writer("db/shop?service=old"), Unparsed.set_elsewhere),
-    (writer("/shop?host=db"), Unparsed.set_elsewhere),
-  )
-
-  arguments = each("", "--prepare")
-  with_tool(() => {
-    blank = run_ignoring("", Use { ..string, url: "" }, arguments).stdout
-    expect run_ignoring(choosing_options, string, arguments) == CommandResult {
-      exit_code: 1,
-      stdout: blank.replace(Unparsed.not_a_url.remedy, problem.remedy),
-    }
-  })
-}
-
-test "so is one whose ignored host is only the slower once TTLs are lowered" with scenarios {
-  source = ignoring(["host"], [service_json("web", [writer("db/shop?host=twin")])])
-  (lowest, prediction) = each((5, "ready"), (6, "unknown"))
-  twin = alias_json("twin", "pg-a", "pg-b", 60, lowest)
-  with_tool(() => {
-    input = source.replace(`"aliases": [`, "\"aliases\": [{twin},")
-    report = run_command("--prepare", input).stdout
-    expect report.contains("web/.env:1: {prediction}\n") and not report.contains("twin:5432")
-  })
-}
-
-test "the edits still remove an ignored option that would undo them" with scenarios {
-  option = each("host=pg-a", "target_session_attrs=standby")
-  string = writer("pg-a/shop?{option}")
-  arguments = each("", "--prepare")
-  with_tool(() => {
-    expect run_ignoring(choosing_options, string, arguments) == run_ignoring("", string, arguments)
-  })
-}
-
-test "a writer that only accepts a standby stays behind, whatever is ignored" with scenarios {
-  with_tool(() => {
-    result = run_ignoring(choosing_options, writer("db/shop?target_session_attrs=read-only"), "")
-    expect result.exit_code == 1 and result.stdout.contains("web/.env:1: stays behind\n")
-    expect not result.stdout.contains("read-only")
-  })
-}
-
 fn refusal_to_ignore(at: Int) -> CommandResult {
   refusal("ignored_options[{at}]: that option chooses the server, so it can't be ignored")
 }

@@ -633,13 +633,13 @@ fn all_output(gathered: inventory.Inventory) -> (Text, Text, Bool) {
 
 test "an ignored option makes no difference, whatever its value" (world: World, value: Text) {
   source = world.json(value.percent_encode(), "Max_Age")
-  expect all_output(ignoring(["mAX_aGE", each("unused", "hostaddr")], source))
+  expect all_output(ignoring(["mAX_aGE", each("unused", "hostname")], source))
     == all_output(inventory.parse(world.json("plain")))
 }
 
 test "nor does ignoring options that no string has" (world: World) {
   source = world.json("plain", each("password", "max_age"))
-  names: List<Text> = ["max", "max_ages", "hostaddr", "targetServerType", "socket"]
+  names: List<Text> = ["max", "max_ages", "hos", "ports", "target_session"]
   expect all_output(ignoring(names, source)) == all_output(inventory.parse(source))
 }
 
@@ -653,47 +653,4 @@ test "no list that's accepted changes the report on such options" (world: World)
   }
 
   expect all_output(gathered) == all_output(inventory.parse(source))
-}
-
-// The model's drivers obey these options, whether or not the inventory ignores them.
-fn World.ignoring_every_option(self) -> inventory.Inventory {
-  ignoring(["host", "port", "target_session_attrs", "localSocket"], @json("plain"))
-}
-
-fn World.expect_safe(self, predicted: Plan, socket_replacement: Name) {
-  @expect_no_old_answers(predicted, socket_replacement)
-  for at, draft in @services {
-    for index, string in draft.used() {
-      if predicted.outcomes["s{at}"].findings[index].needs_edits() { continue }
-
-      // No rule stops a reader's wish for a standby from being ignored.
-      quirk = if string.wants_standby() and not string.is_writer { 0 } else { string.quirk }
-      expect @is_elsewhere(string) or @works(StringDraft { ..string, quirk }, long_after)
-    }
-  }
-}
-
-test "ignoring the options that choose the server hides no edit and no old answer" (
-  world: World,
-  socket_replacement: Name,
-) {
-  world.expect_safe(plan.make(world.ignoring_every_option()), socket_replacement)
-}
-
-test "nor does it once the steps beforehand are done" (drawn: World, socket_replacement: Name) {
-  gathered = drawn.ignoring_every_option()
-  prepared = preparation.make(gathered)
-
-  // The plan beforehand lists only the strings that it edits, so this puts them among the others.
-  var steps = plan.make(gathered)
-  for name, outcome in prepared.beforehand.outcomes {
-    var edits = outcome.findings.reversed()
-    for edit finding in steps.outcomes[name].findings {
-      if finding.needs_edits() { finding.faults = edits.pop()?.faults else [] }
-    }
-  }
-
-  var done = Prepared { world: drawn.edited_as(steps, socket_replacement) }
-  done.lower_ttls()
-  done.world.expect_safe(prepared.at_switch, socket_replacement)
 }

@@ -2,6 +2,7 @@
 import addr
 import ./drivers { Family }
 import ./hosts { Endpoint, Host }
+import ./ignored_options { IgnoredOptions }
 import ./splitter { Entry, Parts, QueryOption }
 
 pub data Target {
@@ -32,11 +33,10 @@ pub table Unparsed | remedy: Str {
   set_elsewhere    | "name the host in the URL, in place of a socket, a service file or a default"
   mysql_localhost  | "write the host as an IP address, since some drivers take it for a socket"
   unknown_option   | "make sure that no unusual option chooses the server, list those in ignored_options"
-  hidden_server    | "an ignored option chooses its server, so take that out of the string or out of ignored_options"
 }
 
 const override_options: List<Str> = ["host", "hostaddr", "port"]
-pub const session_options: List<Str> = ["target_session_attrs", "targetservertype"]
+const session_options: List<Str> = ["target_session_attrs", "targetservertype"]
 
 // The items of an option's value, or `otherwise` if the string doesn't have that option.
 spec fn listed(parts: Parts, name: Str, otherwise: [Text]) -> [Text] {
@@ -94,11 +94,11 @@ pub fn chooses_server(name: Str) -> Bool {
   override_options.has(name) or session_options.has(name) or drivers.redirecting_options.has(name)
 }
 
-// Reads the string as if it had none of the `left_out` options, whose names are in lower case.
-pub fn parse(url: Str, left_out: Set<Text> = Set()) -> Target {
+// Reads the string as if it had none of the `ignored` options.
+pub fn parse(url: Str, ignored: IgnoredOptions = IgnoredOptions.new([])) -> Target {
   claim if succeeds {
     any splitter.split(given, _) returned split {
-      given == url and result == target_of(without(split, left_out))
+      given == url and result == target_of(without(split, ignored))
     }
   }
 
@@ -115,22 +115,17 @@ pub fn parse(url: Str, left_out: Set<Text> = Set()) -> Target {
     }
   }
 
-  target_of(without(parts, left_out))
+  target_of(without(parts, ignored))
 }
 
-fn without(take parts: Parts, names: Set<Text>) -> Parts {
-  claim result.scheme == old parts.scheme and result.entries == old parts.entries
-  claim every option: QueryOption {
-    result.options.has(option) == ((old parts.options).has(option) and not names.has(option.name))
-  }
-
+fn without(take parts: Parts, ignored: IgnoredOptions) -> Parts {
+  claim result == Parts { ..old parts, other_option_names: result.other_option_names }
   claim every name: Text {
     result.other_option_names.has(name)
-      == ((old parts.other_option_names).has(name) and not names.has(name))
+      == ((old parts.other_option_names).has(name) and not ignored.names.has(name))
   }
 
-  parts.options.retain(option => not names.has(option.name))
-  parts.other_option_names.retain(name => not names.has(name))
+  parts.other_option_names.retain(name => not ignored.names.has(name))
   parts
 }
 

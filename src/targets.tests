@@ -118,16 +118,16 @@ test "everyday options change nothing" {
 }
 
 test "an option is left out by its whole name, however it's spelled and however often" {
-  left_out = Set<Text>.of(["max_age"])
-  expect parse("postgres://a/x?max_age=1&host=b&Max_Age=&%6Dax_age=2", left_out)
+  ignored = IgnoredOptions.new(["max_age"])
+  expect parse("postgres://a/x?max_age=1&host=b&Max_Age=&%6Dax_age=2", ignored)
     == parse("postgres://a/x?host=b")
   expect parse(
     "postgres://a/x?{each("max", "max_ages", "conn_max_age")}=1",
-    left_out,
+    ignored,
   ) fails :unknown_option
 }
 
 test "an option that's left out still has to be well formed" {
   ending = each("", "=a@b", "=a b", "=a#b", "=5%", "=a&b")
-  expect parse("postgres://a/x?max_age{ending}", Set<Text>.of(["max_age"])) fails :unescaped
+  expect parse("postgres://a/x?max_age{ending}", IgnoredOptions.new(["max_age"])) fails :unescaped
 }

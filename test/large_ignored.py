@@ -34,7 +34,7 @@ def run(query_for, ignored):
     return done.stdout
 
 
-names = [f"OPTION{n}" for n in range(COUNT)] + ["target_session_attrs"]
+names = [f"OPTION{n}" for n in range(COUNT)]
 report = run(lambda n: f"option{n}=hunter2&target_session_attrs=any", names)
 assert report.count(": ready\n") == 2 * COUNT
 assert report == run(lambda n: "", [])
