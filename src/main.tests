@@ -1161,3 +1161,48 @@ test "an option that chooses the server is refused even if no string has it" wit
   source = ignoring(["service"], [service_json("web", [writer("db/shop")])])
   with_tool(() => { expect run_on(source) == refusal_to_ignore(0) })
 }
+
+test "an unaffected connection is warned if a mix of answers leads to the new primary"
+    with scenarios {
+  aliases = [
+    alias_json("stats", "shared", "other", 300),
+    alias_json("shared", "other", "pg-b", 5),
+    alias_json("logs", "spare", "other", 60),
+    alias_json("spare", "other", "pg-a", 5),
+  ]
+
+  services = [
+    service_json("stats", [writer("stats/metrics")]),
+    service_json("view", [reader("stats/metrics")]),
+    service_json("logs", [writer("logs/metrics")]),
+  ]
+
+  expect_report(switch_json("pg", aliases, services, others: ["other:5432"]), 0, """
+    Switching from pg-a:5432 to pg-b:5432
+    Times count from when the old primary stops. The standby is promoted and the aliases change at 30s.
+
+    Services
+      SERVICE  PREDICTION  INTERRUPTION
+      stats    unaffected  up to 5m30s
+      view     unaffected  up to 5m30s
+      logs     unaffected  up to 1m30s
+
+    Connections
+      stats, writer at stats/.env:1: unaffected
+        host 1, stats:5432: another database (remembered for 5m)
+        It may stay connected to a server that isn't stopped.
+      view, reader at view/.env:1: unaffected
+        host 1, stats:5432: another database (remembered for 5m)
+        It may stay connected to a server that isn't stopped.
+      logs, writer at logs/.env:1: unaffected
+        host 1, logs:5432: another database (remembered for 1m)
+
+    Required edits
+      none
+
+    Restart order
+      none
+
+    Keep the old primary stopped until every service is back, which is expected by 5m30s.
+    """)
+}
