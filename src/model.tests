@@ -294,9 +294,11 @@ fn World.mixed_lookup(self, name: Name) -> List<Name> {
   if answers.is_empty() { [name] } else { answers.flat_map(answer => @mixed_lookup(answer)) }
 }
 
+// The new primary is only a fair place to be left for a string that's meant to follow the switch.
 fn World.strands(self, string: StringDraft) -> Bool {
   string.named().any(name => @mixed_lookup(name).any(machine => {
-    machine is not :old_db | :new_db and not @lookup(name, long_after).has(machine)
+    is_fair = machine == :old_db or (machine == :new_db and not @is_elsewhere(string))
+    not is_fair and not @lookup(name, long_after).has(machine)
   }))
 }
 
@@ -404,14 +406,25 @@ test "a string is warned about just if it will be left with a way to the old pri
   }
 }
 
+// Few random aliases leave a route that goes on to change, so here the top one leaves the middle
+// one for the database that both led to.
+fn World.with_abandoned_route(self) -> World {
+  var world = copy self
+  world.aliases[0] = AliasDraft { ..@aliases[0], before: 0, after: 4, also_after: none }
+  world.aliases[1].before = 3
+  world
+}
+
 test "one that needs no edit is warned about just if it can be left on a running server" (
-  world: World,
+  drawn: World,
 ) {
-  warned = world.warned("It may stay connected to a server that isn't stopped.")
-  for at, draft in world.services {
-    expect warned[at] == draft.used().map(string => {
-      (world.is_elsewhere(string) or world.works(string, long_after)) and world.strands(string)
-    })
+  for world in [drawn, drawn.with_abandoned_route()] {
+    warned = world.warned("It may stay connected to a server that isn't stopped.")
+    for at, draft in world.services {
+      expect warned[at] == draft.used().map(string => {
+        (world.is_elsewhere(string) or world.works(string, long_after)) and world.strands(string)
+      })
+    }
   }
 }
 

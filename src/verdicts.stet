@@ -131,6 +131,18 @@ spec fn cannot_be_stranded(switch: Switch, connection: Connection) -> Bool {
   }
 }
 
+// Whether a mix of old and new answers can take one of its hosts to a running server that the host
+// won't lead to in the end. Only the old primary is stopped.
+spec fn can_be_left_behind(switch: Switch, connection: Connection) -> Bool {
+  connection.address is :parsed(target) and any endpoint in target.endpoints + target.overridden {
+    any machine: Endpoint {
+      can_end_at(switch.aliases, :during, endpoint, machine)
+        and not switch.old_machines.has(machine)
+        and not can_end_at(switch.aliases, :after, endpoint, machine)
+    }
+  }
+}
+
 // An address that leads to none of the databases could be a piece of a password.
 pub spec fn holds_only_known_addresses(switch: Switch, finding: Finding) -> Bool {
   (every route in finding.routes + finding.overridden {
@@ -192,6 +204,10 @@ pub fn judge(switch: Switch, service: Service, connection: Connection) -> Findin
   claim if result.verdict == :ready { has_way_to_new_primary(switch, connection) }
   claim if result.verdict == :ready { cannot_be_stranded(switch, connection) }
   claim if result.verdict == :unaffected { is_for_other_databases(switch, connection) }
+  claim if result.verdict == :unaffected {
+    result.may_be_stranded() == can_be_left_behind(switch, connection)
+  }
+
   claim outlasts_old_answers(switch, connection, result, :named, result.staleness.named)
   claim outlasts_old_answers(switch, connection, result, :floating, result.staleness.floating)
   claim result.faults.is_empty() == (result.verdict is :unaffected | :ready | :needs_restart)
@@ -249,6 +265,10 @@ fn judge_target(
   claim if result.verdict == :ready { has_way_to_new_primary(switch, connection) }
   claim if result.verdict == :ready { cannot_be_stranded(switch, connection) }
   claim if result.verdict == :unaffected { is_for_other_databases(switch, connection) }
+  claim if result.verdict == :unaffected {
+    result.may_be_stranded() == can_be_left_behind(switch, connection)
+  }
+
   claim outlasts_old_answers(switch, connection, result, :named, result.staleness.named)
   claim outlasts_old_answers(switch, connection, result, :floating, result.staleness.floating)
   claim result.faults.is_empty() == (result.verdict is :unaffected | :ready | :needs_restart)
