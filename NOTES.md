@@ -15,6 +15,7 @@
 12. A string that has none of the options in `ignored_options` is judged as it would be with no list.
 13. An ignored option's value is never printed.
 14. Listing an option never hides one that the command knows to choose the server.
+15. An unaffected connection is warned whenever it could be left on a running server that its host won't lead to in the end.
 
 ## Other rules
 - A remembered answer doesn't count as falling back. A writer is judged by where it goes once the old answers have expired.
@@ -37,7 +38,7 @@
 - TTLs overlap, and don't add up. After the promotion, a restart waits for the longest one that changes. Without a restart, a service waits for the longer of its floating addresses' longest TTL, and its names' longest TTL plus its cache.
 - A connection to another database is "unaffected" even if its aliases change, but their old answers count toward its service's times. A service that keeps answers forever isn't restarted or interrupted for such a name, and stays on the database that it had. That name's TTL only counts if the switch interrupts or restarts the service anyway.
 - A floating address that moves between two of the other databases counts as with a cache of 0 too, so a service that keeps answers forever waits for its TTL.
-- An unaffected connection that could be left on a server that isn't stopped is warned of that, by the same rule as any other. That changes neither its times nor the exit code, and no restart is planned.
+- An unaffected connection, writer or reader, is warned if any mix of old and new answers can leave it on the new primary, another database or an unknown server, however short their TTLs. The old primary is stopped, so reaching that gives no warning. The warning changes neither its times nor the exit code, and no restart is planned.
 - A service with an unparsed string is timed by the slowest alias that changes, since it may turn out to use any.
 - The suggested host is the string's first that leads only to the new primary, or else the new primary itself.
 - Every machine that a primary's name leads to is taken to be that one server, so it mustn't be the name of a pool.

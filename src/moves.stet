@@ -41,7 +41,7 @@ pub fn suitable_aliases(switch: Switch) -> List<SuitableAlias> {
     endpoint = Endpoint { host, port: switch.databases.old_primary.port }
     route = switch.route(endpoint)
     if not (route.starts_only_at(:old_primary) and route.ends_only_at(:new_primary)) { return none }
-    SuitableAlias { endpoint, staleness: route.staleness, can_strand: route.can_strand }
+    SuitableAlias { endpoint, staleness: route.staleness, can_strand: route.can_strand() }
   })
 }
 

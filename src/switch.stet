@@ -140,8 +140,8 @@ pub data Route {
   // How long an old answer may be given.
   staleness: Staleness,
 
-  // Whether a connection can be left open to a server that the address no longer leads to.
-  can_strand: Bool,
+  // Where a mix of old and new answers can lead, though the address won't in the end.
+  strays_to: List<Server>,
 }
 
 // Whether dialing `endpoint` after the switch ends somewhere, and whichever answers are given,
@@ -203,6 +203,16 @@ pub spec fn Switch.strands_no_connection(self, endpoint: Endpoint) -> Bool {
   }
 }
 
+// Whether a mix of old and new answers can take `endpoint` to a running server that it won't lead
+// to in the end. Only the old primary is stopped.
+pub spec fn Switch.can_leave_behind(self, endpoint: Endpoint) -> Bool {
+  any machine: Endpoint {
+    can_end_at(@aliases, :during, endpoint, machine)
+      and not @old_machines.has(machine)
+      and not can_end_at(@aliases, :after, endpoint, machine)
+  }
+}
+
 // Whether dialing `endpoint` can end at one of the inventory's databases, before or after.
 pub spec fn Switch.knows(self, endpoint: Endpoint) -> Bool {
   any machine: Endpoint {
@@ -244,7 +254,8 @@ pub fn Switch.route(self, endpoint: Endpoint) -> Route {
     }
   }
 
-  claim result.can_strand == not @strands_no_connection(endpoint)
+  claim result.can_strand() == not @strands_no_connection(endpoint)
+  claim result.strays_to_running_server() == @can_leave_behind(endpoint)
 
   before = @servers(:before, endpoint)
   after = @servers(:after, endpoint)
@@ -254,15 +265,22 @@ pub fn Switch.route(self, endpoint: Endpoint) -> Route {
     before,
     after,
     staleness: @aliases.staleness(endpoint.host),
-    can_strand: @can_strand(endpoint),
+    strays_to: @strays_to(endpoint),
   }
 }
 
-fn Switch.can_strand(self, endpoint: Endpoint) -> Bool {
-  in_the_end = machines_of(@aliases, :after, endpoint)
-  machines_of(@aliases, :during, endpoint).any(machine => {
-    @server_at(machine) is :other | :unknown and not in_the_end.has(machine)
-  })
+fn Switch.strays_to(self, endpoint: Endpoint) -> List<Server> {
+  claim every server: Server {
+    result.has(server) == any machine: Endpoint {
+      can_end_at(@aliases, :during, endpoint, machine)
+        and not can_end_at(@aliases, :after, endpoint, machine)
+        and @server_at(machine) == server
+    }
+  }
+
+  in_the_end = Set.of(machines_of(@aliases, :after, endpoint))
+  machines = machines_of(@aliases, :during, endpoint).filter(machine => not in_the_end.has(machine))
+  Server.all.filter(server => machines.any(machine => @server_at(machine) == server))
 }
 
 fn Switch.servers(self, phase: Phase, endpoint: Endpoint) -> List<Server> {
@@ -294,6 +312,14 @@ pub fn Route.ends_only_at(self, server: Server) -> Bool {
 pub fn Route.stays_at(self, server: Server) -> Bool {
   @before == [server] and @ends_only_at(server)
 }
+
+// Whether a connection can be left open to a server that the address no longer leads to.
+pub fn Route.strays_to_running_server(self) -> Bool {
+  @strays_to.any(server => server != :old_primary)
+}
+
+// The same, for a connection that's meant to end at the new primary.
+pub fn Route.can_strand(self) -> Bool { @strays_to.any(server => server is :other | :unknown) }
 
 // Whether no alias on the way changes, and each server that it leads to is known to keep running.
 pub fn Route.is_undisturbed(self) -> Bool {

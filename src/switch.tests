@@ -18,7 +18,7 @@ test "an alias that moves leads to the old primary and then the new" {
     before: [:old_primary],
     after: [:new_primary],
     staleness: Staleness { named: 60 },
-    can_strand: false,
+    strays_to: [:old_primary],
   }
 }
 

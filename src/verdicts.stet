@@ -70,7 +70,9 @@ pub fn Finding.keeps_way_to_old_primary(self) -> Bool {
 
 // Whether it needs no edit, but can be left open to a server that a host no longer leads to.
 pub fn Finding.may_be_stranded(self) -> Bool {
-  @faults.is_empty() and (@routes + @overridden).any(route => route.can_strand)
+  @faults.is_empty() and (@routes + @overridden).any(route => {
+    if @verdict == :unaffected { route.strays_to_running_server() } else { route.can_strand() }
+  })
 }
 
 pub spec fn is_safe_to_write(switch: Switch, connection: Connection) -> Bool {
@@ -131,16 +133,9 @@ spec fn cannot_be_stranded(switch: Switch, connection: Connection) -> Bool {
   }
 }
 
-// Whether a mix of old and new answers can take one of its hosts to a running server that the host
-// won't lead to in the end. Only the old primary is stopped.
 spec fn can_be_left_behind(switch: Switch, connection: Connection) -> Bool {
-  connection.address is :parsed(target) and any endpoint in target.endpoints + target.overridden {
-    any machine: Endpoint {
-      can_end_at(switch.aliases, :during, endpoint, machine)
-        and not switch.old_machines.has(machine)
-        and not can_end_at(switch.aliases, :after, endpoint, machine)
-    }
-  }
+  connection.address is :parsed(target)
+    and any endpoint in target.endpoints + target.overridden { switch.can_leave_behind(endpoint) }
 }
 
 // An address that leads to none of the databases could be a piece of a password.
