@@ -1206,3 +1206,115 @@ test "an unaffected connection is warned if a mix of answers leads to the new pr
     Keep the old primary stopped until every service is back, which is expected by 5m30s.
     """)
 }
+
+fn writer_at(url: Str) -> Use { Use { role: "writer", url } }
+
+test "a MySQL string isn't told to use a new primary at localhost" with scenarios {
+  aliases: List<Text> = [`{"name": "localhost", "before": ["127.0.0.1"], "ttl_seconds": 0}`]
+  source = switch_json("my", aliases, [
+    service_json("web", [writer_at("mysql://app:hunter2@127.0.0.1:3306/shop")]),
+    service_json("jobs", [writer_at("jdbc:mariadb://127.0.0.1/shop?port=3306")]),
+    service_json("api", [writer_at("mysql://app:hunter2@127.0.0.1:3306,127.0.0.1:3307/shop")]),
+    service_json("edited", [writer_at("mysql://app:hunter2@127.0.0.1:3307/shop")]),
+  ])
+
+  expect_report(source.replace("my-a", "localhost").replace("my-b:3306", "localhost:3307"), 1, """
+    Switching from localhost:3306 to localhost:3307
+    Times count from when the old primary stops. The standby is promoted and the aliases change at 30s.
+
+    Services
+      SERVICE  PREDICTION    INTERRUPTION
+      web      stays behind  up to 40s, once edited
+      jobs     stays behind  up to 40s, once edited
+      api      stays behind  up to 40s, once edited
+      edited   ready         up to 30s
+
+    Connections
+      web, writer at web/.env:1: stays behind
+        host 1, 127.0.0.1:3306: the old primary
+        It leads to the old primary, and not to the new one.
+      jobs, writer at jobs/.env:1: stays behind
+        host 1, 127.0.0.1:3306: the old primary
+        It leads to the old primary, and not to the new one.
+      api, writer at api/.env:1: stays behind
+        host 1, 127.0.0.1:3306: the old primary
+        host 2, 127.0.0.1:3307: the new primary
+        It can fall back to the old primary.
+      edited, writer at edited/.env:1: ready
+        host 1, 127.0.0.1:3307: the new primary
+
+    Required edits
+      web/.env:1 (web): make the new primary's IP address and port the only host, and check again
+      jobs/.env:1 (jobs): make the new primary's IP address and port the only host, with no host, hostaddr or port option, and check again
+      api/.env:1 (api): make 127.0.0.1:3307 the only host
+
+    Restart order
+      1. web at 30s, with its edits
+      2. jobs at 30s, with its edits
+      3. api at 30s, with its edits
+
+    Keep the old primary stopped until every service is back, which is expected by 40s.
+    """)
+}
+
+test "nor is it with --prepare, though a PostgreSQL string is" with scenarios {
+  source = switch_json(
+    "my",
+    [],
+    [
+      service_json("web", [writer_at("mysql://app:hunter2@my-a/shop")]),
+      service_json("jobs", [writer_at("mysql://app:hunter2@mystery/shop")]),
+      service_json("pg", [writer("my-a:3306/shop")]),
+    ],
+  )
+
+  expect_prepared(source.replace("my-b:3306", "localhost:3307"), 1, """
+    TTLs to lower beforehand
+      none
+
+    Edits to make beforehand
+      none
+
+    Restarts to make beforehand
+      none
+
+    Edits left for the switch
+      web: no alias leads from the old primary to the new one
+      jobs: one of its edits can't be made beforehand
+      pg: no alias leads from the old primary to the new one
+
+    There is nothing to do beforehand.
+
+    Switching from my-a:3306 to localhost:3307
+    Times count from when the old primary stops. The standby is promoted and the aliases change at 30s.
+
+    Services
+      SERVICE  PREDICTION    INTERRUPTION
+      web      stays behind  up to 40s, once edited
+      jobs     unknown       up to 40s, once edited
+      pg       stays behind  up to 40s, once edited
+
+    Connections
+      web, writer at web/.env:1: stays behind
+        host 1, my-a:3306: the old primary
+        It leads to the old primary, and not to the new one.
+      jobs, writer at jobs/.env:1: unknown
+        host 1: its address or port isn't one of the inventory's databases
+        An unknown server could be the old primary under another name.
+      pg, writer at pg/.env:1: stays behind
+        host 1, my-a:3306: the old primary
+        It leads to the old primary, and not to the new one.
+
+    Required edits
+      web/.env:1 (web): make the new primary's IP address and port the only host, and check again
+      jobs/.env:1 (jobs): add its unknown server to the inventory, or else make the new primary's IP address and port the only host, and check again
+      pg/.env:1 (pg): make localhost:3307 the only host
+
+    Restart order
+      1. web at 30s, with its edits
+      2. jobs at 30s, with its edits
+      3. pg at 30s, with its edits
+
+    Keep the old primary stopped until every service is back, which is expected by 40s.
+    """)
+}
