@@ -6,6 +6,7 @@ import ./inventory
 import ./plan { Plan }
 import ./preparation
 import ./report
+import ./targets
 
 // An alias only points to the names below it, so there are no loops.
 type Name = top | middle | low | old_db | new_db | metrics | archive | stranger
@@ -666,4 +667,29 @@ test "no list that's accepted changes the report on such options" (world: World)
   }
 
   expect all_output(gathered) == all_output(inventory.parse(source))
+}
+
+// The hosts that a report's edits say to use, each with its port.
+fn hosts_to_use(printed: Str) -> List<Text> {
+  printed.lines().filter_map(line => {
+    (before, some(_)) = line.cut_text(" the only host") else return none
+    host = try before.cut_last(' ').1
+    if host.has(':') { copy host } else { none }
+  })
+}
+
+// A driver may treat a name specially, so each name that an edit can give takes a turn as
+// localhost.
+test "a host that an edit names can be used in that kind of string" (drawn: World) {
+  scheme = each("postgres", "mysql", "jdbc:mariadb")
+  local = each(Name.new_db, Name.top)
+  source = drawn.with_direct_strings()
+    .json("plain")
+    .replace("postgres://", "{scheme}://")
+    .replace("\"{local}", "\"localhost")
+
+  (usual, prepared, _) = all_output(inventory.parse(source))
+  for host in hosts_to_use(usual + prepared) {
+    expect targets.parse("{scheme}://{host}/shop").endpoints.map(endpoint => "{endpoint}") == [host]
+  }
 }
