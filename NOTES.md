@@ -16,6 +16,7 @@
 13. An ignored option's value is never printed.
 14. Listing an option never hides one that the command knows to choose the server.
 15. An unaffected connection is warned whenever it could be left on a running server that its host won't lead to in the end.
+16. No edit tells a MySQL or MariaDB string to use `localhost`.
 
 ## Other rules
 - A remembered answer doesn't count as falling back. A writer is judged by where it goes once the old answers have expired.
@@ -40,7 +41,7 @@
 - A floating address that moves between two of the other databases counts as with a cache of 0 too, so a service that keeps answers forever waits for its TTL.
 - An unaffected connection, writer or reader, is warned if any mix of old and new answers can leave it on the new primary, another database or an unknown server, however short their TTLs. The old primary is stopped, so reaching that gives no warning. The warning changes neither its times nor the exit code, and no restart is planned.
 - A service with an unparsed string is timed by the slowest alias that changes, since it may turn out to use any.
-- The suggested host is the string's first that leads only to the new primary, or else the new primary itself.
+- The suggested host is the string's first that leads only to the new primary, or else the new primary itself. If that's `localhost`, a MySQL or MariaDB string's edit has "the new primary's IP address and port" in its place, and ends with ", and check again". Its times are still those for `localhost`.
 - Every machine that a primary's name leads to is taken to be that one server, so it mustn't be the name of a pool.
 - Hosts are compared without regard to case, a final dot or how an IP address is spelled, though one with leading zeros counts as a name. Search domains aren't applied, and a missing port is the scheme's default, whatever the service's environment says.
 - A string is unparsed if it has a space, a `#`, a stray `%`, an `@` other than the one before the host, a bracket in its user or password (or after `jdbc:`, a comma), or an option with no `=`. So is one that uses a socket or a service file, names no host, has a `hostaddr` that isn't an IP address, repeats an option that chooses the server, or is in libpq's `key=value` form.

@@ -6,7 +6,8 @@ import unicode
 import ./plan { Outcome, Plan, Restart }
 import ./preparation { Preparation }
 import ./switch { Route, Server }
-import ./verdicts { Fault, Finding, HostProblem, RestartReason }
+import ./targets
+import ./verdicts { Fault, Finding, HostProblem, RestartReason, WrongHosts }
 
 pub fn render(plan: Plan) -> Text {
   databases = plan.databases
@@ -146,13 +147,18 @@ fn remedy(fault: Fault) -> Text {
     :unknown_beside_other =>
       "add its unknown server to the inventory, or take it out of the string, and check again"
     :refuses_primary => "remove target_session_attrs or targetServerType"
-    :wrong_hosts(wrong) => {
-      var text = "make {wrong.replacement} the only host"
-      if wrong.has_override { text += ", with no host, hostaddr or port option" }
-      if wrong.problem != :unknown_server { return text }
-      "add its unknown server to the inventory, or else {text}"
-    }
+    :wrong_hosts(wrong) => hosts_remedy(wrong)
   }
+}
+
+fn hosts_remedy(wrong: WrongHosts) -> Text {
+  is_socket = targets.is_socket(wrong.family, wrong.replacement.host)
+  host = if is_socket { "the new primary's IP address and port" } else { "{wrong.replacement}" }
+  var text = "make {host} the only host"
+  if wrong.has_override { text += ", with no host, hostaddr or port option" }
+  if is_socket { text += ", and check again" }
+  if wrong.problem != :unknown_server { return text }
+  "add its unknown server to the inventory, or else {text}"
 }
 
 fn restart_lines(plan: Plan) -> List<Text> {

@@ -1,5 +1,6 @@
 // Predicts what one connection does when the databases are switched, and what to edit.
 import ./aliases { Kind, Staleness }
+import ./drivers { Family }
 import ./hosts { Endpoint, Host }
 import ./inventory { Connection, Role, Service }
 import ./switch { Route, Server, Switch, can_end_at }
@@ -27,6 +28,9 @@ pub data WrongHosts {
   // The one host that the string should name.
   replacement: Endpoint,
   has_override: Bool,
+
+  // Some drivers would take the replacement's name for a socket.
+  family: Family,
 }
 
 pub table HostProblem | verdict: Verdict {
@@ -333,6 +337,7 @@ fn judge_target(
       problem,
       replacement,
       has_override: target.has_override,
+      family: target.family,
     }))
 
     finding.staleness = switch.aliases.staleness(replacement.host)
