@@ -1318,3 +1318,41 @@ test "nor is it with --prepare, though a PostgreSQL string is" with scenarios {
     Keep the old primary stopped until every service is back, which is expected by 40s.
     """)
 }
+
+test "an option with brackets in its name can be ignored" with scenarios {
+  source = ignoring(
+    ["pool[max]"],
+    [
+      service_json("web", [writer("db/shop?pool[max]=5")]),
+      service_json("jobs", [writer("db/shop?Pool%5Bmax%5D=5&sslmode=require")]),
+      service_json("api", [writer("db/shop?pool[min]=1")]),
+    ],
+  )
+
+  expect_report(source, 1, """
+    Switching from pg-a:5432 to pg-b:5432
+    Times count from when the old primary stops. The standby is promoted and the aliases change at 30s.
+
+    Services
+      SERVICE  PREDICTION  INTERRUPTION
+      web      ready       up to 1m30s
+      jobs     ready       up to 1m30s
+      api      unknown     up to 1m40s, once edited
+
+    Connections
+      web, writer at web/.env:1: ready
+        host 1, db:5432: the old primary, then the new primary (remembered for 1m)
+      jobs, writer at jobs/.env:1: ready
+        host 1, db:5432: the old primary, then the new primary (remembered for 1m)
+      api, writer at api/.env:1: unknown
+        The string can't be parsed, so none of it is shown.
+
+    Required edits
+      api/.env:1 (api): make sure that no unusual option chooses the server, list those in ignored_options, and check again
+
+    Restart order
+      1. api at 1m30s, with its edits
+
+    Keep the old primary stopped until every service is back, which is expected by 1m40s.
+    """)
+}
