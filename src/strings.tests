@@ -1,5 +1,6 @@
 // Writes connection strings whose meaning is known, in many spellings, and reads them back through
 // Python. What's expected is worked out from the draft, with none of the program's code.
+import ./ignored_options { IgnoredOptions, OptionName }
 import ./targets { Target }
 
 table Machine | written: Str        | bare: Str      | meant: Str {
@@ -180,4 +181,32 @@ test "no string is parsed if an option can send it elsewhere" (draft: Draft) {
 test "nor is one with an option that no driver has yet" (draft: Draft, name: Text, value: Text) {
   option = "x-{name.percent_encode()}={value.percent_encode()}"
   expect targets.parse(draft.url([option])) fails :unknown_option
+}
+
+// What the name of an option may have, if it's to be listed.
+table NamePart | text: Str {
+  lower        | "max"
+  upper        | "Pool"
+  digit        | "7"
+  underscore   | "_"
+  hyphen       | "-"
+  dot          | "."
+  open         | "["
+  close        | "]"
+}
+
+type NameParts = List<NamePart> where not it.is_empty()
+
+test "listing an unknown option mends its string, and no other" (draft: Draft, parts: NameParts) {
+  name = "x{parts.map(part => part.text).join("")}"
+  ignored = IgnoredOptions.new([OptionName.of(copy name) else panic("it can be listed")])
+  plain = Draft { ..draft, has_hostaddr: false }
+  url = plain.url(["{each(copy name, name.percent_encode())}=[5]"])
+  expect targets.parse(url) fails :unknown_option
+  expect targets.parse(url, ignored) == targets.parse(plain.url())
+
+  lookalike = name.replace("[", "(").replace("]", ")")
+  if lookalike != name {
+    expect targets.parse(plain.url(["{lookalike}=5"]), ignored) fails :unknown_option
+  }
 }
