@@ -4,11 +4,11 @@
 import ./targets
 
 const name_characters =
-  ascii_set_where(c => c is 'a'..='z' | 'A'..='Z' | '0'..='9' | '_' | '-' | '.')
+  ascii_set_where(c => c is 'a'..='z' | 'A'..='Z' | '0'..='9' | '_' | '-' | '.' | '[' | ']')
 
 pub type OptionName = Text
   where not it.is_empty() and it.bytes.all(c => name_characters.has(c)),
-    "must be one or more ASCII letters, digits, underscores, hyphens or dots",
+    "must be one or more ASCII letters, digits, underscores, hyphens, dots or square brackets",
     not targets.chooses_server(it.lower_ascii()),
     "that option chooses the server, so it can't be ignored"
 

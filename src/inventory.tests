@@ -131,7 +131,8 @@ fn complaint_about_ignoring(entries: Str) -> Text {
 }
 
 test "the ignored options may be none, repeated or unused" {
-  expect complaint_about_ignoring(each("", `"a", "A", "a"`, `"azAZ09_-."`, `"hosts"`)) == "accepted"
+  expect complaint_about_ignoring(each("", `"a", "A", "a"`, `"azAZ09_-.[]"`, `"hosts"`))
+    == "accepted"
 }
 
 const choosing_options = """
@@ -147,9 +148,9 @@ test "one that chooses the server is refused in any case, and isn't repeated" {
 }
 
 test "an ignored option that isn't a name is refused, and isn't repeated" {
-  entry = each("", " ", "a b", "a\n", "password=hunter2", "a,b", "a%62", "host[]", "é", "٣")
+  entry = each("", " ", "a b", "a\n", "password=hunter2", "a,b", "a%62", "a(b)", "é", "٣")
   expect complaint_about_ignoring("\"a\", {json.quote(entry)}")
-    == "ignored_options[1]: must be one or more ASCII letters, digits, underscores, hyphens or dots"
+    == "ignored_options[1]: must be one or more ASCII letters, digits, underscores, hyphens, dots or square brackets"
 }
 
 test "so is one that isn't a string" {

@@ -1132,7 +1132,7 @@ test "an ignored option that's listed with its value is refused" with scenarios 
   web = service_json("web", [writer("db/shop?conn_max_age=600")])
   with_tool(() => {
     expect run_on(ignoring(["conn_max_age=600"], [web])) == refusal(
-      "ignored_options[0]: must be one or more ASCII letters, digits, underscores, hyphens or dots"
+      "ignored_options[0]: must be one or more ASCII letters, digits, underscores, hyphens, dots or square brackets"
     )
   })
 }

@@ -41,13 +41,13 @@ def split(url: str, option_names: list[str]) -> Parts:
 
 def split_authority_and_query(rest):
     # Some releases of urlsplit refuse a list of hosts that has an IPv6 address in it. So it gets
-    # the text without brackets, and the authority is cut from the original.
+    # the text without brackets, and both parts are cut from the original.
     try:
         parts = urlsplit("//" + rest.replace("[", "(").replace("]", ")"))
     except ValueError:
         # It has a character that Unicode normalizes to a delimiter, such as a full-width @.
         raise SplitError.unescaped() from None
-    return rest[:len(parts.netloc)], parts.query
+    return rest[:len(parts.netloc)], rest[len(rest) - len(parts.query):]
 
 
 def split_entry(text):
