@@ -1356,3 +1356,40 @@ test "an option with brackets in its name can be ignored" with scenarios {
     Keep the old primary stopped until every service is back, which is expected by 1m40s.
     """)
 }
+
+test "a session option's unknown value has to be corrected, not listed" with scenarios {
+  jdbc = "jdbc:postgresql://db/shop?conn_max_age=60&targetServerType=replica"
+  source = ignoring(
+    [],
+    [
+      service_json("web", [writer("db/shop?target_session_attrs=readwrite")]),
+      service_json("view", [Use { role: "reader", url: jdbc }]),
+    ],
+  )
+
+  expect_report(source, 1, """
+    Switching from pg-a:5432 to pg-b:5432
+    Times count from when the old primary stops. The standby is promoted and the aliases change at 30s.
+
+    Services
+      SERVICE  PREDICTION  INTERRUPTION
+      web      unknown     up to 1m40s, once edited
+      view     unknown     up to 1m40s, once edited
+
+    Connections
+      web, writer at web/.env:1: unknown
+        The string can't be parsed, so none of it is shown.
+      view, reader at view/.env:1: unknown
+        The string can't be parsed, so none of it is shown.
+
+    Required edits
+      web/.env:1 (web): correct the value of target_session_attrs or targetServerType, and check again
+      view/.env:1 (view): correct the value of target_session_attrs or targetServerType, and check again
+
+    Restart order
+      1. web at 1m30s, with its edits
+      2. view at 1m30s, with its edits
+
+    Keep the old primary stopped until every service is back, which is expected by 1m40s.
+    """)
+}
