@@ -48,7 +48,8 @@
 - Every machine that a primary's name leads to is taken to be that one server, so it mustn't be the name of a pool.
 - Hosts are compared without regard to case, a final dot or how an IP address is spelled, though one with leading zeros counts as a name. Search domains aren't applied, and a missing port is the scheme's default, whatever the service's environment says.
 - A string is unparsed if it has a space, a `#`, a stray `%`, an `@` other than the one before the host, a bracket in its user or password (or after `jdbc:`, a comma), or an option with no `=`. So is one that uses a socket or a service file, names no host, has a `hostaddr` that isn't an IP address, repeats an option that chooses the server, or is in libpq's `key=value` form.
-- A string is also unparsed if it has an option, a `+driver`, or a value of `target_session_attrs` or `targetServerType` that src/drivers.stet doesn't list for it, unless that option is ignored. The values of options that don't choose the server aren't checked.
+- A string is also unparsed if it has a `+driver`, or an option that isn't ignored, that src/drivers.stet doesn't list. The values of options that don't choose the server aren't checked.
+- So is one with a value of `target_session_attrs` or `targetServerType` that src/drivers.stet doesn't list for it. It's told to correct that value, in place of being told to list options, even if it has an unknown option too. It doesn't displace any other reason for being unparsed, such as a bad host.
 - In a MySQL or MariaDB URL, `localhost` counts as a socket, as it does for their own clients.
 - The inventory is refused if it has an unknown field, a loop of aliases or of dependencies, a repeated alias or service, a `lowest_ttl_seconds` above its alias's `ttl_seconds`, a dependency that isn't listed, or a primary that's the same server as another of its databases. So is one whose `new_primary` leads to a standby today and to another machine after the switch, and one with a service name or location that looks as if it holds a password.
 

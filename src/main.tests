@@ -207,6 +207,7 @@ test "an unparsed string is shown only by its location" with scenarios {
     ("jdbc:mariadb://db:5432/shop?localSocket=/run/mysqld.sock", Unparsed.set_elsewhere),
     ("mysql://ann:hunter2@db,localhost/shop", Unparsed.mysql_localhost),
     ("postgres://db/shop?password=a&hunter=2", Unparsed.unknown_option),
+    ("postgres://db/shop?target_session_attrs=hunter2", Unparsed.unknown_value),
   )
 
   with_tool(() => {

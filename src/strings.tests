@@ -141,7 +141,7 @@ test "each session option takes just its own driver's values" {
   if is_taken {
     expect targets.parse(url).refuses_primary == value.is_standby_only
   } else {
-    expect targets.parse(url) fails :unknown_option
+    expect targets.parse(url) fails :unknown_value
   }
 }
 

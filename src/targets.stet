@@ -33,6 +33,7 @@ pub table Unparsed | remedy: Str {
   set_elsewhere    | "name the host in the URL, in place of a socket, a service file or a default"
   mysql_localhost  | "write the host as an IP address, since some drivers take it for a socket"
   unknown_option   | "make sure that no unusual option chooses the server, list those in ignored_options"
+  unknown_value    | "correct the value of target_session_attrs or targetServerType"
 }
 
 const override_options: List<Str> = ["host", "hostaddr", "port"]
@@ -147,7 +148,9 @@ fn target_of(parts: Parts) -> Target {
 
   for name in parts.other_option_names {
     if drivers.redirecting_options.has(name) { fail Unparsed.set_elsewhere }
-    if not drivers.harmless_options.has(name) { fail Unparsed.unknown_option }
+    if not drivers.harmless_options.has(name) {
+      fail if has_unknown_value(parts) { Unparsed.unknown_value } else { Unparsed.unknown_option }
+    }
   }
 
   // The URL's own hosts give way to the host option, and that gives way to hostaddr.
@@ -196,13 +199,17 @@ fn target_of(parts: Parts) -> Target {
   }
 }
 
-fn refuses_primary(parts: Parts) -> Bool {
-  options = parts.options.filter(option => session_options.has(option.name))
-  if not options.all(option => drivers.takes_session_value(option.name, option.value)) {
-    fail Unparsed.unknown_option
-  }
+fn has_unknown_value(parts: Parts) -> Bool {
+  parts.options.any(option => {
+    session_options.has(option.name) and not drivers.takes_session_value(option.name, option.value)
+  })
+}
 
-  options.any(option => drivers.standby_only_values.has(option.value))
+fn refuses_primary(parts: Parts) -> Bool {
+  if has_unknown_value(parts) { fail Unparsed.unknown_value }
+  parts.options.any(option => {
+    session_options.has(option.name) and drivers.standby_only_values.has(option.value)
+  })
 }
 
 fn option_list(parts: Parts, name: Str) -> List<Text>? {

@@ -57,7 +57,16 @@ test "an option that chooses the server is refused if its driver would refuse th
   expect parse("postgres://a/x?hostaddr={each("b", "10.0.0.1,b&host=a,a")}") fails :named_hostaddr
   expect parse(
     "postgres://a/x?{each("target_session_attrs=master", "targetServerType=read-write")}"
-  ) fails :unknown_option
+  ) fails :unknown_value
+}
+
+test "an unknown value is reported in place of an unknown option, and of nothing else" {
+  mistake = "target_session_attrs=readwrite"
+  expect parse(
+    "postgres://a/x?{each("{mistake}&max_age=1", "max_age=1&{mistake}")}"
+  ) fails :unknown_value
+  expect parse("postgres://a/x?{mistake}&service=s") fails :set_elsewhere
+  expect parse("postgres://a:0/x?{mistake}") fails :bad_host
 }
 
 test "lists of different lengths are refused" {
@@ -98,10 +107,10 @@ test "an option, a value or a driver that isn't known is refused" {
     "+host=old",
     "=old",
     "sslmode=require&not_invented_yet=1",
-    "targetServerType=SECONDARY",
   )
 
   expect parse("postgres://db/d?{option}") fails :unknown_option
+  expect parse("postgres://db/d?targetServerType=SECONDARY") fails :unknown_value
   expect parse(each("jdbc:mysql+srv://db/d", "mysql+pyodbc://db")) fails :unknown_scheme
 }
 
