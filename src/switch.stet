@@ -206,6 +206,7 @@ pub spec fn Switch.strands_no_connection(self, endpoint: Endpoint) -> Bool {
 // Whether a mix of old and new answers can take `endpoint` to a running server that it won't lead
 // to in the end. Only the old primary is stopped.
 pub spec fn Switch.can_leave_behind(self, endpoint: Endpoint) -> Bool {
+  opaque
   any machine: Endpoint {
     can_end_at(@aliases, :during, endpoint, machine)
       and not @old_machines.has(machine)

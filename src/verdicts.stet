@@ -322,16 +322,42 @@ fn judge_target(
     // Its first host leads to another database, so it isn't a writer that should be called ready.
     prove routes.is_empty() or all_routes[0].ends_only_at(:other)
     prove not is_safe_to_write(switch, connection)
+    prove every at, endpoint in named {
+      all_routes[at].stays_at(:other)
+        and switch.only_reaches_others(endpoint)
+        and not switch.led_to_old_primary(endpoint)
+    }
+
+    prove every endpoint in target.endpoints { named.has(endpoint) }
+    prove every endpoint in target.overridden { named.has(endpoint) }
+    prove is_for_other_databases(switch, connection)
+    prove not may_be_cut_off(switch, connection)
+    prove every at, endpoint in named {
+      all_routes[at].strays_to_running_server() == switch.can_leave_behind(endpoint)
+    }
+
+    prove all_routes.any(route => route.strays_to_running_server())
+      == can_be_left_behind(switch, connection)
     return Finding { ..finding, verdict: :unaffected, is_interrupted: false }
+  }
+
+  prove every at, endpoint in named {
+    all_routes[at].ever_ends_at(:other) == switch.ever_leads_to(endpoint, :other)
+      and all_routes[at].ever_ends_at(:old_primary) == switch.ever_leads_to(endpoint, :old_primary)
+      and all_routes[at].ever_ends_at(:new_primary) == switch.ever_leads_to(endpoint, :new_primary)
   }
 
   prove if belongs_elsewhere(switch, connection) { is_meant_for_others(all_routes) }
   if is_meant_for_others(all_routes) {
+    prove every route in routes { all_routes.has(route) }
+    prove not can_reach(routes, :new_primary)
     return Finding { ..finding, verdict: :unknown, faults: [:unknown_beside_other] }
   }
 
   if host_problem(connection.role, routes, overridden) is some(problem) {
     replacement = replacement_for(switch, all_routes)
+    prove replacement == switch.databases.new_primary
+      or switch.only_reaches_new_primary(replacement)
     finding.verdict = problem.verdict
     finding.faults.push(:wrong_hosts(WrongHosts {
       problem,
