@@ -60,8 +60,8 @@ pub const harmless_options = word_set("""
   writetimeout
   """)
 
-// The commonest options that dial somewhere else. They only get a more exact remedy than an
-// unknown option does.
+// The commonest options that dial somewhere else. They get a more exact remedy than an unknown
+// option does, and can't be ignored.
 pub const redirecting_options = word_set("""
   cloudsqlinstance localsocket pghost pgport pipe service socket socketfactory socketpath
   unix_sock unix_socket

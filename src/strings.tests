@@ -211,15 +211,14 @@ test "listing an unknown option mends its string, and no other" (draft: Draft, p
   }
 }
 
-// An option for a string, and whether the inventory may list it.
-table Extra     | name: Str              | value: Str  | can_be_listed: Bool {
-  unknown       | "conn_max_age"         | "60"        | true
-  bracketed     | "pool[max]"            | "5"         | true
-  libpq_value   | "target_session_attrs" | "any"       | false
-  libpq_mistake | "target_session_attrs" | "readwrite" | false
-  jdbc_value    | "targetServerType"     | "slave"     | false
-  jdbc_mistake  | "targetServerType"     | "replica"   | false
-  socket        | "socket"               | "/run/db"   | false
+table Extra     | name: Str              | value: Str {
+  unknown       | "conn_max_age"         | "60"
+  bracketed     | "pool[max]"            | "5"
+  libpq_value   | "target_session_attrs" | "any"
+  libpq_mistake | "target_session_attrs" | "readwrite"
+  jdbc_value    | "targetServerType"     | "slave"
+  jdbc_mistake  | "targetServerType"     | "replica"
+  socket        | "socket"               | "/run/db"
 }
 
 test "a string is only told to list options if that gets it further" (
@@ -228,9 +227,8 @@ test "a string is only told to list options if that gets it further" (
 ) {
   extras = drawn.filter_map(extra => extra)
   url = draft.url(extras.map(extra => "{extra.name}={extra.value}"))
-  listed =
-    extras.filter(extra => extra.can_be_listed).filter_map(extra => OptionName.of(copy extra.name))
-  expect not is_told_to_list(url, listed)
+  listable = extras.filter_map(extra => OptionName.of(copy extra.name))
+  expect not is_told_to_list(url, listable)
   if extras.any(extra => extra is :libpq_mistake | :jdbc_mistake) {
     expect not is_told_to_list(url, [])
   }
