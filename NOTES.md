@@ -1,8 +1,5 @@
 # Notes
 
-## Open questions
-- **Should `ignored_options` also refuse names such as `host[]` or `servicefile`?** Some frameworks read `host[]` as `host`, and `servicefile` names a service file. The ticket only refuses the names that the command knows, and src/drivers.stet has neither. So they can be listed, and are then taken on trust.
-
 ## Rules that must always hold
 1. A writer is called ready only if it can reach the new primary and can't fall back to the old one.
 2. A service restarts only after those it depends on are back.
