@@ -1,12 +1,29 @@
 // These tests run the real main on a simulated machine.
 import json
 import server/scenarios { CommandResult, run_command }
+import ./drafts { InventoryDraft }
 import ./helpers { Piece, password_of }
 import ./targets { Unparsed }
 
 const example: Str = embed "../example/inventory.json"
 const example_report: Str = embed "../example/report.txt"
 const prepared_report: Str = embed "../example/prepared.txt"
+
+// Each call gets a new machine, which has the example in inventory.json.
+pub fn run_tool(arguments: Str, input: Str = "") -> CommandResult {
+  var result = CommandResult {}
+  scenarios.run(main, autostart: false, files: [("inventory.json", example)], () => {
+    result = run_command(arguments, input)
+  })
+
+  result
+}
+
+pub fn predict(draft: InventoryDraft) -> CommandResult { run_tool("", draft.json()) }
+
+pub fn printed(exit_code: u8, report: Str) -> CommandResult {
+  CommandResult { exit_code, stdout: "{report}\n" }
+}
 
 fn with_tool(scene: fn()) {
   scenarios.run(main, autostart: false, files: [("inventory.json", example)], scene)
@@ -35,29 +52,6 @@ test "the example is reported, from a file or from standard input" with scenario
   with_tool(() => {
     expected = CommandResult { exit_code: 1, stdout: example_report }
     expect run_command("inventory.json") == expected and run_on(example) == expected
-  })
-}
-
-test "restarts alone exit with 0" with scenarios {
-  with_tool(() => {
-    result = run_on(inventory_with("postgres://db/x", reconnects: false))
-    expect result.exit_code == 0
-    expect result.stdout.contains("Required edits\n  none\n\nRestart order\n  1. app at 1h5s\n")
-  })
-}
-
-test "a reader that can fall back is warned" with scenarios {
-  with_tool(() => {
-    result = run_on(inventory_with("postgres://old,new/x", role: "reader"))
-    expect result.exit_code == 0 and result.stdout.contains("It may read stale data")
-  })
-}
-
-test "so is one whose old host is overridden, or that has another edit to make" with scenarios {
-  address = each("both/x?host=db", "old,new/x?target_session_attrs=standby")
-  with_tool(() => {
-    result = run_on(inventory_with("postgres://{address}", role: "reader"))
-    expect result.stdout.contains("It may read stale data")
   })
 }
 
@@ -274,240 +268,6 @@ fn expect_report(source: Str, exit_code: u8, report: Str, arguments: Str = "") {
     expect run_command(arguments, input: source)
       == CommandResult { exit_code, stdout: "{report}\n" }
   })
-}
-
-test "a reader that only an option sends to the new primary is in doubt" with scenarios {
-  source = switch_json(
-    "my",
-    [alias_json("db", "my-a", "my-b", 60)],
-    [service_json("reports", [Use { role: "reader", url: "jdbc:mysql://my-a/shop?host=db" }])],
-  )
-
-  expect_report(source, 1, """
-    Switching from my-a:3306 to my-b:3306
-    Times count from when the old primary stops. The standby is promoted and the aliases change at 30s.
-
-    Services
-      SERVICE  PREDICTION  INTERRUPTION
-      reports  unknown     up to 1m40s, once edited
-
-    Connections
-      reports, reader at reports/.env:1: unknown
-        host 1, db:3306: the old primary, then the new primary (remembered for 1m)
-        overridden host, my-a:3306: the old primary
-        A driver that ignores the query option dials the overridden host.
-
-    Required edits
-      reports/.env:1 (reports): make db:3306 the only host, with no host, hostaddr or port option
-
-    Restart order
-      1. reports at 1m30s, with its edits
-
-    Keep the old primary stopped until every service is back, which is expected by 1m40s.
-    """)
-}
-
-test "a reader that reaches the new primary with any driver is ready" with scenarios {
-  source = switch_json(
-    "pg",
-    [alias_json("db", "pg-a", "pg-b", 60)],
-    [
-      service_json("reports", [reader("db/shop?host=pg-b")]),
-      service_json("search", [reader("pg-a,pg-b/shop")]),
-    ],
-  )
-
-  expect_report(source, 0, """
-    Switching from pg-a:5432 to pg-b:5432
-    Times count from when the old primary stops. The standby is promoted and the aliases change at 30s.
-
-    Services
-      SERVICE  PREDICTION  INTERRUPTION
-      reports  ready       up to 1m30s
-      search   ready       up to 30s
-
-    Connections
-      reports, reader at reports/.env:1: ready
-        host 1, pg-b:5432: the new primary
-        overridden host, db:5432: the old primary, then the new primary (remembered for 1m)
-      search, reader at search/.env:1: ready
-        host 1, pg-a:5432: the old primary
-        host 2, pg-b:5432: the new primary
-        It may read stale data if the old primary comes back.
-
-    Required edits
-      none
-
-    Restart order
-      none
-
-    Keep the old primary stopped until every service is back, which is expected by 1m30s.
-    """)
-}
-
-test "a service's cache doesn't hold on to a floating address" with scenarios {
-  aliases: List<Text> = [
-    alias_json("10.0.0.5", "pg-a", "pg-b", 5),
-    `{"name": "db", "before": ["10.0.0.5"], "ttl_seconds": 3600}`,
-  ]
-
-  source = switch_json("pg", aliases, [
-    service_json("billing", [writer("10.0.0.5/shop")], forever, restart_seconds: 45),
-    service_json("api", [writer("db/shop")], cache: "30", depends_on: ["billing"]),
-    service_json("worker", [writer("db/shop")], forever, reconnects: false, depends_on: ["api"]),
-  ])
-
-  expect_report(source, 0, """
-    Switching from pg-a:5432 to pg-b:5432
-    Times count from when the old primary stops. The standby is promoted and the aliases change at 30s.
-
-    Services
-      SERVICE  PREDICTION       INTERRUPTION
-      billing  ready            up to 35s
-      api      ready            up to 35s (needs billing)
-      worker   needs a restart  up to 45s (needs api)
-
-    Connections
-      billing, writer at billing/.env:1: ready
-        host 1, 10.0.0.5:5432: the old primary, then the new primary (remembered for 5s)
-      api, writer at api/.env:1: ready
-        host 1, db:5432: the old primary, then the new primary (remembered for 5s)
-      worker, writer at worker/.env:1: needs a restart
-        host 1, db:5432: the old primary, then the new primary (remembered for 5s)
-        The service doesn't reconnect by itself.
-
-    Required edits
-      none
-
-    Restart order
-      1. worker at 35s, after api
-
-    Keep the old primary stopped until every service is back, which is expected by 45s.
-    """)
-}
-
-test "it still holds on to a name, even one that moves to a floating address" with scenarios {
-  aliases = [
-    alias_json("10.0.0.5", "pg-a", "pg-b", 50),
-    alias_json("db", "pg-a", "pg-b", 10),
-    alias_json("shop-db", "pg-a", "10.0.0.5", 10),
-  ]
-
-  both_kinds = [writer("10.0.0.5/shop"), reader("db/shop")]
-  source = switch_json("pg", aliases, [
-    service_json("api", both_kinds, cache: "30"),
-    service_json("auth", both_kinds, cache: "60"),
-    service_json("billing", [writer("shop-db/shop")], forever, restart_seconds: 45),
-  ])
-
-  expect_report(source, 0, """
-    Switching from pg-a:5432 to pg-b:5432
-    Times count from when the old primary stops. The standby is promoted and the aliases change at 30s.
-
-    Services
-      SERVICE  PREDICTION       INTERRUPTION
-      api      ready            up to 1m20s
-      auth     ready            up to 1m40s
-      billing  needs a restart  up to 2m5s
-
-    Connections
-      api, writer at api/.env:1: ready
-        host 1, 10.0.0.5:5432: the old primary, then the new primary (remembered for 50s)
-      api, reader at api/.env:2: ready
-        host 1, db:5432: the old primary, then the new primary (remembered for 10s)
-      auth, writer at auth/.env:1: ready
-        host 1, 10.0.0.5:5432: the old primary, then the new primary (remembered for 50s)
-      auth, reader at auth/.env:2: ready
-        host 1, db:5432: the old primary, then the new primary (remembered for 10s)
-      billing, writer at billing/.env:1: needs a restart
-        host 1, shop-db:5432: the old primary, then the new primary (remembered for 50s)
-        The service keeps an alias's old answer forever.
-
-    Required edits
-      none
-
-    Restart order
-      1. billing at 1m20s
-
-    Keep the old primary stopped until every service is back, which is expected by 2m5s.
-    """)
-}
-
-test "a reader that nothing disconnects is ready, and isn't interrupted" with scenarios {
-  services = [
-    service_json("exports", [reader("pg-b,replica/shop")], reconnects: false),
-    service_json("reports", [reader("replica,pg-b/shop")]),
-    service_json("search", [reader("pg-b,mystery/shop")], reconnects: false),
-  ]
-
-  source = switch_json("pg", [], services, others: ["replica:5432"])
-  expect_report(source, 0, """
-    Switching from pg-a:5432 to pg-b:5432
-    Times count from when the old primary stops. The standby is promoted and the aliases change at 30s.
-
-    Services
-      SERVICE  PREDICTION       INTERRUPTION
-      exports  ready            none
-      reports  ready            none
-      search   needs a restart  up to 40s
-
-    Connections
-      exports, reader at exports/.env:1: ready
-        host 1, pg-b:5432: the new primary
-        host 2, replica:5432: another database
-      reports, reader at reports/.env:1: ready
-        host 1, replica:5432: another database
-        host 2, pg-b:5432: the new primary
-      search, reader at search/.env:1: needs a restart
-        host 1, pg-b:5432: the new primary
-        host 2: its address or port isn't one of the inventory's databases
-        The service doesn't reconnect by itself.
-
-    Required edits
-      none
-
-    Restart order
-      1. search at 30s
-
-    Keep the old primary stopped until every service is back, which is expected by 40s.
-    """)
-}
-
-test "a connection that's left on one of the other databases is warned" with scenarios {
-  aliases = [alias_json("metrics", "metrics-a", "metrics-b", 5)]
-  services = [
-    service_json("charts", [reader("metrics/shop")]),
-    service_json("stats", [writer("metrics/shop"), reader("metrics-b/shop")], forever),
-  ]
-
-  source = switch_json("pg", aliases, services, others: ["metrics-a:5432", "metrics-b:5432"])
-  expect_report(source, 0, """
-    Switching from pg-a:5432 to pg-b:5432
-    Times count from when the old primary stops. The standby is promoted and the aliases change at 30s.
-
-    Services
-      SERVICE  PREDICTION  INTERRUPTION
-      charts   unaffected  up to 35s
-      stats    unaffected  none
-
-    Connections
-      charts, reader at charts/.env:1: unaffected
-        host 1, metrics:5432: another database (remembered for 5s)
-        It may stay connected to a server that isn't stopped.
-      stats, writer at stats/.env:1: unaffected
-        host 1, metrics:5432: another database (remembered for 5s)
-        It may stay connected to a server that isn't stopped.
-      stats, reader at stats/.env:2: unaffected
-        host 1, metrics-b:5432: another database
-
-    Required edits
-      none
-
-    Restart order
-      none
-
-    Keep the old primary stopped until every service is back, which is expected by 35s.
-    """)
 }
 
 fn expect_prepared(source: Str, exit_code: u8, report: Str) {
@@ -1161,51 +921,6 @@ test "a reader's wish for a standby can't be ignored" with scenarios {
 test "an option that chooses the server is refused even if no string has it" with scenarios {
   source = ignoring(["service"], [service_json("web", [writer("db/shop")])])
   with_tool(() => { expect run_on(source) == refusal_to_ignore(0) })
-}
-
-test "an unaffected connection is warned if a mix of answers leads to the new primary"
-    with scenarios {
-  aliases = [
-    alias_json("stats", "shared", "other", 300),
-    alias_json("shared", "other", "pg-b", 5),
-    alias_json("logs", "spare", "other", 60),
-    alias_json("spare", "other", "pg-a", 5),
-  ]
-
-  services = [
-    service_json("stats", [writer("stats/metrics")]),
-    service_json("view", [reader("stats/metrics")]),
-    service_json("logs", [writer("logs/metrics")]),
-  ]
-
-  expect_report(switch_json("pg", aliases, services, others: ["other:5432"]), 0, """
-    Switching from pg-a:5432 to pg-b:5432
-    Times count from when the old primary stops. The standby is promoted and the aliases change at 30s.
-
-    Services
-      SERVICE  PREDICTION  INTERRUPTION
-      stats    unaffected  up to 5m30s
-      view     unaffected  up to 5m30s
-      logs     unaffected  up to 1m30s
-
-    Connections
-      stats, writer at stats/.env:1: unaffected
-        host 1, stats:5432: another database (remembered for 5m)
-        It may stay connected to a server that isn't stopped.
-      view, reader at view/.env:1: unaffected
-        host 1, stats:5432: another database (remembered for 5m)
-        It may stay connected to a server that isn't stopped.
-      logs, writer at logs/.env:1: unaffected
-        host 1, logs:5432: another database (remembered for 1m)
-
-    Required edits
-      none
-
-    Restart order
-      none
-
-    Keep the old primary stopped until every service is back, which is expected by 5m30s.
-    """)
 }
 
 fn writer_at(url: Str) -> Use { Use { role: "writer", url } }
