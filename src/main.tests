@@ -21,6 +21,8 @@ pub fn run_tool(arguments: Str, input: Str = "") -> CommandResult {
 
 pub fn predict(draft: InventoryDraft) -> CommandResult { run_tool("", draft.json()) }
 
+pub fn prepare(draft: InventoryDraft) -> CommandResult { run_tool("--prepare", draft.json()) }
+
 pub fn printed(exit_code: u8, report: Str) -> CommandResult {
   CommandResult { exit_code, stdout: "{report}\n" }
 }
@@ -44,7 +46,7 @@ fn inventory_with(url: Str, role: Str = "writer", reconnects: Bool = true) -> Te
 
 fn run_on(source: Str) -> CommandResult { run_command("", input: source) }
 
-fn refusal(message: Str) -> CommandResult {
+pub fn refusal(message: Str) -> CommandResult {
   CommandResult { exit_code: 2, stderr: "failover: {message}\n" }
 }
 
@@ -274,61 +276,6 @@ fn expect_prepared(source: Str, exit_code: u8, report: Str) {
   expect_report(source, exit_code, report, "--prepare")
 }
 
-test "a lowest TTL that's above the TTL is always refused" with scenarios {
-  services = [service_json("app", [writer("db/shop")])]
-  source = switch_json("pg", [alias_json("db", "pg-a", "pg-b", 60, lowest: 61)], services)
-  arguments = each("", "--prepare")
-  with_tool(() => {
-    expect run_command(arguments, input: source)
-      == refusal("aliases[0]: lowest_ttl_seconds can't exceed ttl_seconds")
-  })
-}
-
-test "each alias that changes is lowered, and the switch waits for the old TTLs" with scenarios {
-  aliases: List<Text> = [
-    `{"name": "db", "before": ["cluster"], "ttl_seconds": 3600, "lowest_ttl_seconds": 60}`,
-    alias_json("cluster", "pg-a", "pg-b", 120, lowest: 0),
-    alias_json("stats", "m1", "m2", 600, lowest: 30),
-  ]
-
-  services = [service_json("app", [writer("db/shop")], cache: "15")]
-  expect_prepared(switch_json("pg", aliases, services, others: ["m1:5432", "m2:5432"]), 0, """
-    TTLs to lower beforehand
-      cluster: from 2m to 0s
-      stats: from 10m to 30s
-
-    Edits to make beforehand
-      none
-
-    Restarts to make beforehand
-      none
-
-    Edits left for the switch
-      none
-
-    Begin the switch no sooner than 10m after starting these steps.
-
-    Switching from pg-a:5432 to pg-b:5432
-    Times count from when the old primary stops. The standby is promoted and the aliases change at 30s.
-
-    Services
-      SERVICE  PREDICTION  INTERRUPTION
-      app      ready       up to 45s
-
-    Connections
-      app, writer at app/.env:1: ready
-        host 1, db:5432: the old primary, then the new primary (remembered for 0s)
-
-    Required edits
-      none
-
-    Restart order
-      none
-
-    Keep the old primary stopped until every service is back, which is expected by 45s.
-    """)
-}
-
 test "the example is prepared" with scenarios {
   with_tool(() => {
     expect run_command("--prepare inventory.json")
@@ -341,330 +288,6 @@ test "the help says what --prepare doesn't check" with scenarios {
     help = run_command("--help").stdout
     expect ["--prepare", "certificates", "disturbs users"].all(words => help.contains(words))
   })
-}
-
-test "edits exit with 1 even if all are made beforehand, and in no time" with scenarios {
-  services = [service_json("app", [writer("pg-a/shop")], restart_seconds: 0)]
-  source = switch_json("pg", [alias_json("db", "pg-a", "pg-b", 0)], services)
-  with_tool(() => {
-    result = run_command("--prepare", input: source)
-    expect result.exit_code == 1 and result.stdout.contains("Required edits\n  none\n")
-    expect result.stdout.contains("Begin the switch no sooner than 0s after")
-  })
-}
-
-fn chain_of_services() -> Text {
-  web_strings = [writer("pg-a/shop"), reader("pg-a/shop"), reader("pg-b/shop")]
-  switch_json(
-    "pg",
-    [alias_json("db", "pg-a", "pg-b", 60, lowest: 5)],
-    [
-      service_json("auth", [writer("pg-a/auth")], restart_seconds: 45),
-      service_json("gateway", [], depends_on: ["auth"]),
-      service_json("web", web_strings, restart_seconds: 30, depends_on: ["gateway"]),
-      service_json(
-        "cron",
-        [writer("pg-a/shop")],
-        reconnects: false,
-        restart_seconds: 5,
-        depends_on: ["web"],
-      ),
-    ],
-  )
-}
-
-test "the restarts beforehand wait for dependencies, direct or not" with scenarios {
-  expect_prepared(chain_of_services(), 1, """
-    TTLs to lower beforehand
-      db: from 1m to 5s
-
-    Edits to make beforehand
-      auth/.env:1 (auth): make db:5432 the only host
-      web/.env:1 (web): make db:5432 the only host
-      web/.env:2 (web): make db:5432 the only host
-
-    Restarts to make beforehand
-      1. auth at 0s, with its edits
-      2. web at 45s, after gateway, with its edits
-
-    Edits left for the switch
-      cron: it would need a restart anyway
-
-    Begin the switch no sooner than 1m15s after starting these steps.
-
-    Switching from pg-a:5432 to pg-b:5432
-    Times count from when the old primary stops. The standby is promoted and the aliases change at 30s.
-
-    Services
-      SERVICE  PREDICTION    INTERRUPTION
-      auth     ready         up to 35s
-      gateway  unaffected    up to 35s (needs auth)
-      web      ready         up to 35s (needs gateway)
-      cron     stays behind  up to 40s, once edited (needs web)
-
-    Connections
-      auth, writer at auth/.env:1: ready
-        host 1, db:5432: the old primary, then the new primary (remembered for 5s)
-      web, writer at web/.env:1: ready
-        host 1, db:5432: the old primary, then the new primary (remembered for 5s)
-      web, reader at web/.env:2: ready
-        host 1, db:5432: the old primary, then the new primary (remembered for 5s)
-      web, reader at web/.env:3: ready
-        host 1, pg-b:5432: the new primary
-      cron, writer at cron/.env:1: stays behind
-        host 1, pg-a:5432: the old primary
-        It leads to the old primary, and not to the new one.
-
-    Required edits
-      cron/.env:1 (cron): make pg-b:5432 the only host
-
-    Restart order
-      1. cron at 35s, after web, with its edits
-
-    Keep the old primary stopped until every service is back, which is expected by 40s.
-    """)
-}
-
-test "without --prepare, a lowest TTL changes nothing" with scenarios {
-  expect_report(chain_of_services(), 1, """
-    Switching from pg-a:5432 to pg-b:5432
-    Times count from when the old primary stops. The standby is promoted and the aliases change at 30s.
-
-    Services
-      SERVICE  PREDICTION    INTERRUPTION
-      auth     stays behind  up to 1m15s, once edited
-      gateway  unaffected    up to 1m15s (needs auth)
-      web      stays behind  up to 1m45s, once edited (needs gateway)
-      cron     stays behind  up to 1m50s, once edited (needs web)
-
-    Connections
-      auth, writer at auth/.env:1: stays behind
-        host 1, pg-a:5432: the old primary
-        It leads to the old primary, and not to the new one.
-      web, writer at web/.env:1: stays behind
-        host 1, pg-a:5432: the old primary
-        It leads to the old primary, and not to the new one.
-      web, reader at web/.env:2: stays behind
-        host 1, pg-a:5432: the old primary
-        It leads to the old primary, and not to the new one.
-      web, reader at web/.env:3: ready
-        host 1, pg-b:5432: the new primary
-      cron, writer at cron/.env:1: stays behind
-        host 1, pg-a:5432: the old primary
-        It leads to the old primary, and not to the new one.
-
-    Required edits
-      auth/.env:1 (auth): make pg-b:5432 the only host
-      web/.env:1 (web): make pg-b:5432 the only host
-      web/.env:2 (web): make pg-b:5432 the only host
-      cron/.env:1 (cron): make pg-b:5432 the only host
-
-    Restart order
-      1. auth at 30s, with its edits
-      2. web at 1m15s, after gateway, with its edits
-      3. cron at 1m45s, after web, with its edits
-
-    Keep the old primary stopped until every service is back, which is expected by 1m50s.
-    """)
-}
-
-test "each service takes its own best alias, unless it would be back later" with scenarios {
-  aliases = [
-    alias_json("db", "pg-a", "pg-b", 300, lowest: 20),
-    alias_json("10.0.0.5", "pg-a", "pg-b", 10),
-  ]
-
-  jdbc = Use { role: "writer", url: "jdbc:postgresql://pg-a/shop?password=hunter2" }
-  source = switch_json("pg", aliases, [
-    service_json("even", [writer("pg-a/shop")]),
-    service_json("quick", [writer("pg-a/shop")], restart_seconds: 9),
-    service_json("java", [jdbc], forever, restart_seconds: 60),
-    service_json("slow", [writer("db/shop")], cache: "40"),
-    service_json("tied", [writer("pg-a/shop")], restart_seconds: 20, depends_on: ["slow"]),
-  ])
-
-  expect_prepared(source, 1, """
-    TTLs to lower beforehand
-      db: from 5m to 20s
-
-    Edits to make beforehand
-      even/.env:1 (even): make 10.0.0.5:5432 the only host
-      java/.env:1 (java): make 10.0.0.5:5432 the only host
-      tied/.env:1 (tied): make db:5432 the only host
-
-    Restarts to make beforehand
-      1. even at 0s, with its edits
-      2. java at 0s, with its edits
-      3. tied at 0s, with its edits
-
-    Edits left for the switch
-      quick: it would be back later
-
-    Begin the switch no sooner than 5m after starting these steps.
-
-    Switching from pg-a:5432 to pg-b:5432
-    Times count from when the old primary stops. The standby is promoted and the aliases change at 30s.
-
-    Services
-      SERVICE  PREDICTION    INTERRUPTION
-      even     ready         up to 40s
-      quick    stays behind  up to 39s, once edited
-      java     ready         up to 40s
-      slow     ready         up to 1m30s
-      tied     ready         up to 1m30s (needs slow)
-
-    Connections
-      even, writer at even/.env:1: ready
-        host 1, 10.0.0.5:5432: the old primary, then the new primary (remembered for 10s)
-      quick, writer at quick/.env:1: stays behind
-        host 1, pg-a:5432: the old primary
-        It leads to the old primary, and not to the new one.
-      java, writer at java/.env:1: ready
-        host 1, 10.0.0.5:5432: the old primary, then the new primary (remembered for 10s)
-      slow, writer at slow/.env:1: ready
-        host 1, db:5432: the old primary, then the new primary (remembered for 20s)
-      tied, writer at tied/.env:1: ready
-        host 1, db:5432: the old primary, then the new primary (remembered for 20s)
-
-    Required edits
-      quick/.env:1 (quick): make pg-b:5432 the only host
-
-    Restart order
-      1. quick at 30s, with its edits
-
-    Keep the old primary stopped until every service is back, which is expected by 1m30s.
-    """)
-}
-
-test "an edit that would change today's server is left for the switch" with scenarios {
-  services = [
-    service_json("replica", [reader("pg-a,pg-b/shop?target_session_attrs=standby")]),
-    service_json("reports", [reader("pg-a/shop?host=pg-b")]),
-    service_json("mixed", [writer("pg-a/shop"), writer("pg-a,metrics/shop")]),
-    service_json("typo", [writer("pg-a,pg-c/shop")]),
-    service_json("forced", [writer("pg-a/shop?host=db")]),
-  ]
-
-  aliases = [alias_json("db", "pg-a", "pg-b", 5)]
-  expect_prepared(switch_json("pg", aliases, services, others: ["metrics:5432"]), 1, """
-    TTLs to lower beforehand
-      none
-
-    Edits to make beforehand
-      forced/.env:1 (forced): make db:5432 the only host, with no host, hostaddr or port option
-
-    Restarts to make beforehand
-      1. forced at 0s, with its edits
-
-    Edits left for the switch
-      replica: one of its edits can't be made beforehand
-      reports: one of its edits can't be made beforehand
-      mixed: one of its edits can't be made beforehand
-      typo: one of its edits can't be made beforehand
-
-    Begin the switch no sooner than 10s after starting these steps.
-
-    Switching from pg-a:5432 to pg-b:5432
-    Times count from when the old primary stops. The standby is promoted and the aliases change at 30s.
-
-    Services
-      SERVICE  PREDICTION    INTERRUPTION
-      replica  stays behind  up to 40s, once edited
-      reports  unknown       up to 40s, once edited
-      mixed    stays behind  up to 40s, once edited
-      typo     stays behind  up to 40s, once edited
-      forced   ready         up to 35s
-
-    Connections
-      replica, reader at replica/.env:1: stays behind
-        host 1, pg-a:5432: the old primary
-        host 2, pg-b:5432: the new primary
-        It only accepts a standby, so it will refuse the new primary.
-        It may read stale data if the old primary comes back.
-      reports, reader at reports/.env:1: unknown
-        host 1, pg-b:5432: the new primary
-        overridden host, pg-a:5432: the old primary
-        A driver that ignores the query option dials the overridden host.
-      mixed, writer at mixed/.env:1: stays behind
-        host 1, pg-a:5432: the old primary
-        It leads to the old primary, and not to the new one.
-      mixed, writer at mixed/.env:2: stays behind
-        host 1, pg-a:5432: the old primary
-        host 2, metrics:5432: another database
-        It leads to the old primary, and not to the new one.
-      typo, writer at typo/.env:1: stays behind
-        host 1, pg-a:5432: the old primary
-        host 2: its address or port isn't one of the inventory's databases
-        It leads to the old primary, and not to the new one.
-      forced, writer at forced/.env:1: ready
-        host 1, db:5432: the old primary, then the new primary (remembered for 5s)
-
-    Required edits
-      replica/.env:1 (replica): remove target_session_attrs or targetServerType
-      reports/.env:1 (reports): make pg-b:5432 the only host, with no host, hostaddr or port option
-      mixed/.env:1 (mixed): make pg-b:5432 the only host
-      mixed/.env:2 (mixed): make pg-b:5432 the only host
-      typo/.env:1 (typo): make pg-b:5432 the only host
-
-    Restart order
-      1. replica at 30s, with its edits
-      2. reports at 30s, with its edits
-      3. mixed at 30s, with its edits
-      4. typo at 30s, with its edits
-
-    Keep the old primary stopped until every service is back, which is expected by 40s.
-    """)
-}
-
-test "no alias is suitable if the port changes" with scenarios {
-  aliases: List<Text> = [
-    alias_json("db", "pg-a", "pg-b", 5, lowest: 5),
-    `{"name": "pool", "before": ["pg-a", "pg-b"], "after": ["pg-b"], "ttl_seconds": 5}`,
-  ]
-
-  source = switch_json("pg", aliases, [
-    service_json("app", [writer("pg-a/shop")]),
-    service_json("view", [reader("pg-b:5433/shop")]),
-  ])
-
-  expect_prepared(source.replace("pg-b:5432", "pg-b:5433"), 1, """
-    TTLs to lower beforehand
-      none
-
-    Edits to make beforehand
-      none
-
-    Restarts to make beforehand
-      none
-
-    Edits left for the switch
-      app: no alias leads from the old primary to the new one
-
-    There is nothing to do beforehand.
-
-    Switching from pg-a:5432 to pg-b:5433
-    Times count from when the old primary stops. The standby is promoted and the aliases change at 30s.
-
-    Services
-      SERVICE  PREDICTION    INTERRUPTION
-      app      stays behind  up to 40s, once edited
-      view     ready         none
-
-    Connections
-      app, writer at app/.env:1: stays behind
-        host 1, pg-a:5432: the old primary
-        It leads to the old primary, and not to the new one.
-      view, reader at view/.env:1: ready
-        host 1, pg-b:5433: the new primary
-
-    Required edits
-      app/.env:1 (app): make pg-b:5433 the only host
-
-    Restart order
-      1. app at 30s, with its edits
-
-    Keep the old primary stopped until every service is back, which is expected by 40s.
-    """)
 }
 
 test "a MySQL string isn't moved to localhost, which its client takes for a socket" with scenarios {
