@@ -1,3 +1,5 @@
+import ./drafts { InventoryDraft, app_with, pg, writer }
+
 const sample = """
   \{
     "old_primary": "old:5432", "new_primary": "new:5432", "promotion_seconds": 30,
@@ -13,14 +15,27 @@ const sample = """
          \{"location": "a.env:1", "role": "writer", "url": "postgres://u:hunter2@db/x"},
          \{"location": "a.env:2", "role": "reader", "url": "postgres://u:[REDACTED]@db/x"}
        ]}
-    ]
+    ],
+    "ignored_options": ["unused"]
   }
   """
 
-// Returns the complaint about the sample once `from` is replaced.
-fn complaint(from: Str, to: Str) -> Text {
-  _ = parse(sample.replace(from, to)) catch e { return e.message }
+const choosing_options = """
+  host hostaddr port target_session_attrs targetServerType service socket socketPath socketFactory
+  localSocket unix_sock unix_socket pipe cloudSqlInstance PGHOST PGPORT
+  """
+
+fn complaint_about(source: Str) -> Text {
+  _ = parse(source) catch e { return e.message }
   "accepted"
+}
+
+// Returns the complaint about the sample once `from` is replaced. The sample is text, so that it
+// can be given mistakes that an InventoryDraft can't hold.
+fn complaint(from: Str, to: Str) -> Text { complaint_about(sample.replace(from, to)) }
+
+fn complaint_about_ignoring(names: List<Text>) -> Text {
+  complaint_about(InventoryDraft { ..app_with(writer(pg("db/x"))), ignored_options: names }.json())
 }
 
 test "services come after those they depend on" {
@@ -126,35 +141,26 @@ test "a label can't be blank, or add a line to the report" {
   expect complaint("web", `web\n  2. api`) == "services[0].name: can't have control characters"
 }
 
-fn complaint_about_ignoring(entries: Str) -> Text {
-  complaint(`"services"`, "\"ignored_options\": [{entries}], \"services\"")
-}
-
 test "the ignored options may be none, repeated or unused" {
-  expect complaint_about_ignoring(each("", `"a", "A", "a"`, `"azAZ09_-.[]"`, `"hosts"`))
-    == "accepted"
+  names = each("", "a A a", "azAZ09_-.[]", "hosts")
+  expect complaint_about_ignoring(names.words().map(name => copy name)) == "accepted"
 }
 
-const choosing_options = """
-  host hostaddr port target_session_attrs targetServerType service socket socketPath socketFactory
-  localSocket unix_sock unix_socket pipe cloudSqlInstance PGHOST PGPORT
-  """
-
-test "one that chooses the server is refused in any case, and isn't repeated" {
+test "an ignored option that chooses the server is refused in any case, and isn't repeated" {
   name = each(choosing_options.words().list())
   entry = each("{name}", name.lower_ascii(), name.upper_ascii())
-  expect complaint_about_ignoring("\"a\", \"{entry}\"")
+  expect complaint_about_ignoring(["a", entry])
     == "ignored_options[1]: that option chooses the server, so it can't be ignored"
 }
 
 test "an ignored option that isn't a name is refused, and isn't repeated" {
   entry = each("", " ", "a b", "a\n", "password=hunter2", "a,b", "a%62", "a(b)", "é", "٣")
-  expect complaint_about_ignoring("\"a\", {json.quote(entry)}")
+  expect complaint_about_ignoring(["a", entry])
     == "ignored_options[1]: must be one or more ASCII letters, digits, underscores, hyphens, dots or square brackets"
 }
 
-test "so is one that isn't a string" {
-  expect complaint_about_ignoring("null") == "ignored_options[0]: is null"
-  expect complaint_about_ignoring(each("600", "true", `["hunter2"]`, `{"hunter2": 1}`))
+test "an ignored option that isn't a string is refused" {
+  expect complaint(`"unused"`, "null") == "ignored_options[0]: is null"
+  expect complaint(`"unused"`, each("600", "true", `["hunter2"]`, `{"hunter2": 1}`))
     == "ignored_options[0]: must be a string"
 }

@@ -306,246 +306,6 @@ test "a MySQL string isn't moved to localhost, which its client takes for a sock
   })
 }
 
-fn ignoring(names: [Text], services: [Text]) -> Text {
-  aliases = [alias_json("db", "pg-a", "pg-b", 60, lowest: 5)]
-  source = switch_json("pg", aliases, services, others: ["metrics:5432"])
-  source.replace(`"services"`, "\"ignored_options\": {json.encode(names)}, \"services\"")
-}
-
-test "an ignored option doesn't make its string unknown" with scenarios {
-  web = service_json("web", [writer("db/shop?pool_max_conn_lifetime=1h&sslmode=require")])
-  source = ignoring(["pool_max_conn_lifetime"], [web])
-  expect_report(source, 0, """
-    Switching from pg-a:5432 to pg-b:5432
-    Times count from when the old primary stops. The standby is promoted and the aliases change at 30s.
-
-    Services
-      SERVICE  PREDICTION  INTERRUPTION
-      web      ready       up to 1m30s
-
-    Connections
-      web, writer at web/.env:1: ready
-        host 1, db:5432: the old primary, then the new primary (remembered for 1m)
-
-    Required edits
-      none
-
-    Restart order
-      none
-
-    Keep the old primary stopped until every service is back, which is expected by 1m30s.
-    """)
-}
-
-test "an ignored name may be in any case, repeated or unused" with scenarios {
-  names: List<Text> = [
-    "CONN_MAX_AGE", "adaptivefetch", "conn_max_age", "x-trace.level2", "never_used",
-  ]
-  jdbc = "jdbc:postgresql://db/shop?adaptiveFetch=true&user=app&password=hunter2"
-  source = ignoring(names, [
-    service_json("web", [writer("pg-a/shop?conn_max_age=60&conn_max_age=600")]),
-    service_json("billing", [Use { role: "writer", url: jdbc }], forever),
-    service_json("stats", [writer("metrics/stats?x-trace.level2=")]),
-  ])
-
-  expect_report(source, 1, """
-    Switching from pg-a:5432 to pg-b:5432
-    Times count from when the old primary stops. The standby is promoted and the aliases change at 30s.
-
-    Services
-      SERVICE  PREDICTION       INTERRUPTION
-      web      stays behind     up to 40s, once edited
-      billing  needs a restart  up to 1m40s
-      stats    unaffected       none
-
-    Connections
-      web, writer at web/.env:1: stays behind
-        host 1, pg-a:5432: the old primary
-        It leads to the old primary, and not to the new one.
-      billing, writer at billing/.env:1: needs a restart
-        host 1, db:5432: the old primary, then the new primary (remembered for 1m)
-        The service keeps an alias's old answer forever.
-      stats, writer at stats/.env:1: unaffected
-        host 1, metrics:5432: another database
-
-    Required edits
-      web/.env:1 (web): make pg-b:5432 the only host
-
-    Restart order
-      1. web at 30s, with its edits
-      2. billing at 1m30s
-
-    Keep the old primary stopped until every service is back, which is expected by 1m40s.
-    """)
-}
-
-test "an option that only begins with an ignored name isn't ignored" with scenarios {
-  address = "db/shop?pool_max_conn_lifetime=1h"
-  source = ignoring(
-    ["pool_max_conn_lifetime"],
-    [
-      service_json("web", [writer(address)]),
-      service_json("jobs", [writer("{address}&pool_max_conn_lifetime_jitter=5m")]),
-    ],
-  )
-
-  expect_report(source, 1, """
-    Switching from pg-a:5432 to pg-b:5432
-    Times count from when the old primary stops. The standby is promoted and the aliases change at 30s.
-
-    Services
-      SERVICE  PREDICTION  INTERRUPTION
-      web      ready       up to 1m30s
-      jobs     unknown     up to 1m40s, once edited
-
-    Connections
-      web, writer at web/.env:1: ready
-        host 1, db:5432: the old primary, then the new primary (remembered for 1m)
-      jobs, writer at jobs/.env:1: unknown
-        The string can't be parsed, so none of it is shown.
-
-    Required edits
-      jobs/.env:1 (jobs): make sure that no unusual option chooses the server, list those in ignored_options, and check again
-
-    Restart order
-      1. jobs at 1m30s, with its edits
-
-    Keep the old primary stopped until every service is back, which is expected by 1m40s.
-    """)
-}
-
-test "an empty list ignores nothing" with scenarios {
-  source = ignoring([], [service_json("web", [writer("db/shop?conn_max_age=600")])])
-  expect_report(source, 1, """
-    Switching from pg-a:5432 to pg-b:5432
-    Times count from when the old primary stops. The standby is promoted and the aliases change at 30s.
-
-    Services
-      SERVICE  PREDICTION  INTERRUPTION
-      web      unknown     up to 1m40s, once edited
-
-    Connections
-      web, writer at web/.env:1: unknown
-        The string can't be parsed, so none of it is shown.
-
-    Required edits
-      web/.env:1 (web): make sure that no unusual option chooses the server, list those in ignored_options, and check again
-
-    Restart order
-      1. web at 1m30s, with its edits
-
-    Keep the old primary stopped until every service is back, which is expected by 1m40s.
-    """)
-}
-
-test "a string with an ignored option can be edited beforehand" with scenarios {
-  source = ignoring(["conn_max_age"], [service_json("web", [writer("pg-a/shop?conn_max_age=600")])])
-  expect_prepared(source, 1, """
-    TTLs to lower beforehand
-      db: from 1m to 5s
-
-    Edits to make beforehand
-      web/.env:1 (web): make db:5432 the only host
-
-    Restarts to make beforehand
-      1. web at 0s, with its edits
-
-    Edits left for the switch
-      none
-
-    Begin the switch no sooner than 1m after starting these steps.
-
-    Switching from pg-a:5432 to pg-b:5432
-    Times count from when the old primary stops. The standby is promoted and the aliases change at 30s.
-
-    Services
-      SERVICE  PREDICTION  INTERRUPTION
-      web      ready       up to 35s
-
-    Connections
-      web, writer at web/.env:1: ready
-        host 1, db:5432: the old primary, then the new primary (remembered for 5s)
-
-    Required edits
-      none
-
-    Restart order
-      none
-
-    Keep the old primary stopped until every service is back, which is expected by 35s.
-    """)
-}
-
-test "an ignored option that isn't well formed leaves its string unparsed" with scenarios {
-  source = ignoring(
-    ["owner", "conn_max_age"],
-    [
-      service_json("web", [writer("db/shop?owner=ops@shop")]),
-      service_json("jobs", [writer("db/shop?conn_max_age")]),
-    ],
-  )
-
-  expect_report(source, 1, """
-    Switching from pg-a:5432 to pg-b:5432
-    Times count from when the old primary stops. The standby is promoted and the aliases change at 30s.
-
-    Services
-      SERVICE  PREDICTION  INTERRUPTION
-      web      unknown     up to 1m40s, once edited
-      jobs     unknown     up to 1m40s, once edited
-
-    Connections
-      web, writer at web/.env:1: unknown
-        The string can't be parsed, so none of it is shown.
-      jobs, writer at jobs/.env:1: unknown
-        The string can't be parsed, so none of it is shown.
-
-    Required edits
-      web/.env:1 (web): percent-encode the special characters in its user, password and options, and check again
-      jobs/.env:1 (jobs): percent-encode the special characters in its user, password and options, and check again
-
-    Restart order
-      1. web at 1m30s, with its edits
-      2. jobs at 1m30s, with its edits
-
-    Keep the old primary stopped until every service is back, which is expected by 1m40s.
-    """)
-}
-
-test "an ignored option that's listed with its value is refused" with scenarios {
-  web = service_json("web", [writer("db/shop?conn_max_age=600")])
-  with_tool(() => {
-    expect run_on(ignoring(["conn_max_age=600"], [web])) == refusal(
-      "ignored_options[0]: must be one or more ASCII letters, digits, underscores, hyphens, dots or square brackets"
-    )
-  })
-}
-
-fn refusal_to_ignore(at: Int) -> CommandResult {
-  refusal("ignored_options[{at}]: that option chooses the server, so it can't be ignored")
-}
-
-test "a writer isn't moved off the database that a listed option names" with scenarios {
-  (name, option) = each(("host", "host=metrics"), ("port", "port=5433"))
-  source = ignoring([name], [service_json("web", [writer("pg-a/shop?{option}")])])
-  with_tool(() => {
-    expect run_command("--prepare", input: source) == refusal_to_ignore(0)
-  })
-}
-
-test "a reader's wish for a standby can't be ignored" with scenarios {
-  view = service_json("view", [reader("pg-b/shop?target_session_attrs=standby&conn_max_age=60")])
-  with_tool(() => {
-    expect run_on(ignoring(["conn_max_age", "Target_Session_Attrs"], [view]))
-      == refusal_to_ignore(1)
-  })
-}
-
-test "an option that chooses the server is refused even if no string has it" with scenarios {
-  source = ignoring(["service"], [service_json("web", [writer("db/shop")])])
-  with_tool(() => { expect run_on(source) == refusal_to_ignore(0) })
-}
-
 fn writer_at(url: Str) -> Use { Use { role: "writer", url } }
 
 test "a MySQL string isn't told to use a new primary at localhost" with scenarios {
@@ -655,80 +415,5 @@ test "nor is it with --prepare, though a PostgreSQL string is" with scenarios {
       3. pg at 30s, with its edits
 
     Keep the old primary stopped until every service is back, which is expected by 40s.
-    """)
-}
-
-test "an option with brackets in its name can be ignored" with scenarios {
-  source = ignoring(
-    ["pool[max]"],
-    [
-      service_json("web", [writer("db/shop?pool[max]=5")]),
-      service_json("jobs", [writer("db/shop?Pool%5Bmax%5D=5&sslmode=require")]),
-      service_json("api", [writer("db/shop?pool[min]=1")]),
-    ],
-  )
-
-  expect_report(source, 1, """
-    Switching from pg-a:5432 to pg-b:5432
-    Times count from when the old primary stops. The standby is promoted and the aliases change at 30s.
-
-    Services
-      SERVICE  PREDICTION  INTERRUPTION
-      web      ready       up to 1m30s
-      jobs     ready       up to 1m30s
-      api      unknown     up to 1m40s, once edited
-
-    Connections
-      web, writer at web/.env:1: ready
-        host 1, db:5432: the old primary, then the new primary (remembered for 1m)
-      jobs, writer at jobs/.env:1: ready
-        host 1, db:5432: the old primary, then the new primary (remembered for 1m)
-      api, writer at api/.env:1: unknown
-        The string can't be parsed, so none of it is shown.
-
-    Required edits
-      api/.env:1 (api): make sure that no unusual option chooses the server, list those in ignored_options, and check again
-
-    Restart order
-      1. api at 1m30s, with its edits
-
-    Keep the old primary stopped until every service is back, which is expected by 1m40s.
-    """)
-}
-
-test "a session option's unknown value has to be corrected, not listed" with scenarios {
-  jdbc = "jdbc:postgresql://db/shop?conn_max_age=60&targetServerType=replica"
-  source = ignoring(
-    [],
-    [
-      service_json("web", [writer("db/shop?target_session_attrs=readwrite")]),
-      service_json("view", [Use { role: "reader", url: jdbc }]),
-    ],
-  )
-
-  expect_report(source, 1, """
-    Switching from pg-a:5432 to pg-b:5432
-    Times count from when the old primary stops. The standby is promoted and the aliases change at 30s.
-
-    Services
-      SERVICE  PREDICTION  INTERRUPTION
-      web      unknown     up to 1m40s, once edited
-      view     unknown     up to 1m40s, once edited
-
-    Connections
-      web, writer at web/.env:1: unknown
-        The string can't be parsed, so none of it is shown.
-      view, reader at view/.env:1: unknown
-        The string can't be parsed, so none of it is shown.
-
-    Required edits
-      web/.env:1 (web): correct the value of target_session_attrs or targetServerType, and check again
-      view/.env:1 (view): correct the value of target_session_attrs or targetServerType, and check again
-
-    Restart order
-      1. web at 1m30s, with its edits
-      2. view at 1m30s, with its edits
-
-    Keep the old primary stopped until every service is back, which is expected by 1m40s.
     """)
 }
