@@ -122,6 +122,43 @@ test "an option with brackets in its name can be ignored" {
     """)
 }
 
+test "host[] and servicefile can be listed, and are taken on trust" {
+  draft = InventoryDraft {
+    old_primary: "old:5432",
+    new_primary: "new:5432",
+    other_databases: ["other:5432"],
+    ignored_options: ["servicefile", "host[]"],
+    services: [
+      service("view", [reader(pg("new/shop?servicefile=unused.conf"))]),
+      service("stats", [writer(pg("other/stats?host[]=other"))]),
+    ],
+  }
+
+  expect predict(draft) == printed(0, """
+    Switching from old:5432 to new:5432
+    Times count from when the old primary stops. The standby is promoted and the aliases change at 30s.
+
+    Services
+      SERVICE  PREDICTION  INTERRUPTION
+      view     ready       none
+      stats    unaffected  none
+
+    Connections
+      view, reader at view/.env:1: ready
+        host 1, new:5432: the new primary
+      stats, writer at stats/.env:1: unaffected
+        host 1, other:5432: another database
+
+    Required edits
+      none
+
+    Restart order
+      none
+
+    No service is interrupted.
+    """)
+}
+
 test "a string with an ignored option can be edited beforehand" {
   web = service("web", [writer(pg("pg-a/shop?conn_max_age=600"))])
   expect prepare(ignoring(["conn_max_age"], [web])) == printed(1, """

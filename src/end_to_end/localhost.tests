@@ -137,3 +137,72 @@ test "a MySQL string isn't moved to an alias named localhost" {
   draft.aliases.push(alias("db", "my-a", "my-b", 5))
   expect prepare(draft).stdout.contains("(shop): make db:3306 the only")
 }
+
+test "a MySQL string takes a slower alias than localhost, unless it would need a restart anyway" {
+  draft = InventoryDraft {
+    old_primary: "old:3306",
+    new_primary: "new:3306",
+    aliases: [alias("localhost", "old", "new", 0), alias("db", "old", "new", 5)],
+    services: [
+      service("shop", [writer(mysql("old/shop"))]),
+      service("blog", [writer(pg("old:3306/blog"))]),
+      service("java", [writer(mysql("old/shop"))], cache: :forever),
+    ],
+  }
+
+  expect prepare(draft) == printed(1, """
+    TTLs to lower beforehand
+      none
+
+    Edits to make beforehand
+      shop/.env:1 (shop): make db:3306 the only host
+      blog/.env:1 (blog): make localhost:3306 the only host
+
+    Restarts to make beforehand
+      1. shop at 0s, with its edits
+      2. blog at 0s, with its edits
+
+    Edits left for the switch
+      java: it would need a restart anyway
+
+    Begin the switch no sooner than 10s after starting these steps.
+
+    Switching from old:3306 to new:3306
+    Times count from when the old primary stops. The standby is promoted and the aliases change at 30s.
+
+    Services
+      SERVICE  PREDICTION    INTERRUPTION
+      shop     ready         up to 35s
+      blog     ready         up to 30s
+      java     stays behind  up to 40s, once edited
+
+    Connections
+      shop, writer at shop/.env:1: ready
+        host 1, db:3306: the old primary, then the new primary (remembered for 5s)
+      blog, writer at blog/.env:1: ready
+        host 1, localhost:3306: the old primary, then the new primary (remembered for 0s)
+      java, writer at java/.env:1: stays behind
+        host 1, old:3306: the old primary
+        It leads to the old primary, and not to the new one.
+
+    Required edits
+      java/.env:1 (java): make new:3306 the only host
+
+    Restart order
+      1. java at 30s, with its edits
+
+    Keep the old primary stopped until every service is back, which is expected by 40s.
+    """)
+}
+
+test "a MySQL string is moved to an alias by its name, even if that leads to localhost" {
+  draft = InventoryDraft {
+    old_primary: "my-a:3306",
+    new_primary: "localhost:3306",
+    aliases: [alias("db", "my-a", "localhost", 5)],
+    services: [service("shop", [writer(mysql("my-a/shop"))])],
+  }
+
+  expect predict(draft).stdout.contains("make the new primary's IP address and port the only host")
+  expect prepare(draft).stdout.contains("(shop): make db:3306 the only host\n")
+}

@@ -214,6 +214,61 @@ test "a service's cache holds on to a name, even one that moves to a floating ad
     """)
 }
 
+test "a connection that can stray beyond both primaries needs a restart" {
+  draft = InventoryDraft {
+    old_primary: "old:5432",
+    new_primary: "new:5432",
+    other_databases: ["other:5432"],
+    aliases: [
+      alias("db", "old", "new", 60),
+      alias("from-other", "other", "new", 10),
+      alias("spare", "old", "other", 40),
+      alias("via-spare", "spare", "new", 50),
+      alias("via-db", "db", "new", 20),
+    ],
+    services: [
+      service("moved", [writer(pg("from-other/shop"))]),
+      service("detour", [writer(pg("via-spare/shop"))]),
+      service("early", [writer(pg("via-db/shop"))]),
+      service("view", [reader(pg("db,other/shop"))]),
+    ],
+  }
+
+  expect predict(draft) == printed(0, """
+    Switching from old:5432 to new:5432
+    Times count from when the old primary stops. The standby is promoted and the aliases change at 30s.
+
+    Services
+      SERVICE  PREDICTION       INTERRUPTION
+      moved    needs a restart  up to 50s
+      detour   needs a restart  up to 1m30s
+      early    ready            up to 50s
+      view     ready            up to 1m30s
+
+    Connections
+      moved, writer at moved/.env:1: needs a restart
+        host 1, from-other:5432: another database, then the new primary (remembered for 10s)
+        It may stay connected to a server that isn't stopped.
+      detour, writer at detour/.env:1: needs a restart
+        host 1, via-spare:5432: the old primary, then the new primary (remembered for 50s)
+        It may stay connected to a server that isn't stopped.
+      early, writer at early/.env:1: ready
+        host 1, via-db:5432: the old primary, then the new primary (remembered for 20s)
+      view, reader at view/.env:1: ready
+        host 1, db:5432: the old primary, then the new primary (remembered for 1m)
+        host 2, other:5432: another database
+
+    Required edits
+      none
+
+    Restart order
+      1. moved at 40s
+      2. detour at 1m20s
+
+    Keep the old primary stopped until every service is back, which is expected by 1m30s.
+    """)
+}
+
 test "an unaffected connection is warned if it can stray to one of the other databases" {
   draft = InventoryDraft {
     other_databases: ["metrics-a:5432", "metrics-b:5432"],

@@ -382,3 +382,18 @@ test "edits exit with 1 even if all are made beforehand, and in no time" {
   expect result.exit_code == 1 and result.stdout.contains("Required edits\n  none\n")
   expect result.stdout.contains("Begin the switch no sooner than 0s after")
 }
+
+test "a loop of dependencies is refused before anything is prepared" {
+  draft = InventoryDraft {
+    old_primary: "old:5432",
+    new_primary: "new:5432",
+    aliases: [alias("db", "old", "new", 60)],
+    services: [
+      service("web", [writer(pg("db/shop"))], depends_on: ["api"]),
+      service("api", [writer(pg("db/shop"))], depends_on: ["web"]),
+    ],
+  }
+
+  expect prepare(draft)
+    == refusal("no restart order exists, as the dependencies form a loop: web -> api -> web")
+}
