@@ -296,7 +296,7 @@ fn World.mixed_lookup(self, name: Name) -> List<Name> {
 }
 
 // The new primary is only a fair place to be left for a string that's meant to follow the switch.
-fn World.strands(self, string: StringDraft) -> Bool {
+fn World.strays(self, string: StringDraft) -> Bool {
   string.named().any(name => @mixed_lookup(name).any(machine => {
     is_fair = machine == :old_db or (machine == :new_db and not @is_elsewhere(string))
     not is_fair and not @lookup(name, long_after).has(machine)
@@ -310,7 +310,7 @@ fn World.stays_connected(self, string: StringDraft) -> Bool {
 }
 
 fn World.must_restart(self, service: ServiceDraft, string: StringDraft) -> Bool {
-  @strands(string)
+  @strays(string)
     or not (service.reconnects or @stays_connected(string))
     or (service.cache is none and @changing(string.named()).any(alias => not alias.is_floating))
 }
@@ -423,7 +423,7 @@ test "one that needs no edit is warned about just if it can be left on a running
     warned = world.warned("It may stay connected to a server that isn't stopped.")
     for at, draft in world.services {
       expect warned[at] == draft.used().map(string => {
-        (world.is_elsewhere(string) or world.works(string, long_after)) and world.strands(string)
+        (world.is_elsewhere(string) or world.works(string, long_after)) and world.strays(string)
       })
     }
   }

@@ -17,7 +17,11 @@ pub table Obstacle | reason: Str {
 }
 
 // An alias that leads only to the old primary today, and only to the new one after the switch.
-pub data SuitableAlias { endpoint: Endpoint, staleness: Staleness, can_strand: Bool }
+pub data SuitableAlias {
+  endpoint: Endpoint,
+  staleness: Staleness,
+  strays_beyond_both_primaries: Bool,
+}
 
 pub spec fn is_safe_beforehand(switch: Switch, endpoint: Endpoint) -> Bool {
   switch.only_reaches_old_primary_today(endpoint) and switch.only_reaches_new_primary(endpoint)
@@ -41,7 +45,11 @@ pub fn suitable_aliases(switch: Switch) -> List<SuitableAlias> {
     endpoint = Endpoint { host, port: switch.databases.old_primary.port }
     route = switch.route(endpoint)
     if not (route.starts_only_at(:old_primary) and route.ends_only_at(:new_primary)) { return none }
-    SuitableAlias { endpoint, staleness: route.staleness, can_strand: route.can_strand() }
+    SuitableAlias {
+      endpoint,
+      staleness: route.staleness,
+      strays_beyond_both_primaries: route.strays_beyond_both_primaries(),
+    }
   })
 }
 
@@ -119,7 +127,7 @@ fn best_alias(
 
   families = edited_families(service, findings)
   best = try suitable.min_by(alias => {
-    forces_restart = alias.can_strand
+    forces_restart = alias.strays_beyond_both_primaries
       or verdicts.restart_reason(service, alias.staleness) is not none
       or families.any(family => targets.is_socket(family, alias.endpoint.host))
     reconnected_at = plan.reconnected_at(inventory, service, alias.staleness, is_interrupted: true)

@@ -63,7 +63,7 @@ test "with no suitable alias, it doesn't matter that the service would restart" 
 
 test "an alias is passed over if it would take a restart" {
   switch = switch_with([
-    ("stranding", "spare", "later", 0),
+    ("straying", "spare", "later", 0),
     ("spare", "old", "metrics", 0),
     ("later", "new", "new", 0),
     ("db", "old", "new", 1),

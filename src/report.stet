@@ -92,7 +92,7 @@ fn connection_lines(service: Str, finding: Finding) -> List<Text> {
   for at, route in finding.routes { lines.push("  host {at + 1}{route_text(route)}") }
   for route in finding.overridden { lines.push("  overridden host{route_text(route)}") }
   for fault in finding.faults { lines.push("  {explain(fault)}") }
-  if finding.may_be_stranded() {
+  if finding.strays {
     lines.push("  It may stay connected to a server that isn't stopped.")
   }
 

@@ -1,4 +1,7 @@
 // The switch itself: which database an address leads to before it, and which one after.
+//
+// An address "strays" when a mix of old and new answers takes it to a machine that it won't lead to
+// in the end. A connection that's opened then can last, since only the old primary is stopped.
 import ./aliases { Aliases, Phase, Staleness }
 import ./hosts { Endpoint }
 
@@ -140,7 +143,7 @@ pub data Route {
   // How long an old answer may be given.
   staleness: Staleness,
 
-  // Where a mix of old and new answers can lead, though the address won't in the end.
+  // The servers whose machines it can stray to.
   strays_to: List<Server>,
 }
 
@@ -191,26 +194,24 @@ pub spec fn Switch.led_to_old_primary(self, endpoint: Endpoint) -> Bool {
   }
 }
 
-// Whether each server that `endpoint` leads to, on any mix of old and new answers, is the one
-// that's stopped, the one that's promoted, or one that it still leads to in the end.
-pub spec fn Switch.strands_no_connection(self, endpoint: Endpoint) -> Bool {
-  every machine: Endpoint {
-    if can_end_at(@aliases, :during, endpoint, machine) {
-      @old_machines.has(machine)
-        or @new_machines.has(machine)
-        or can_end_at(@aliases, :after, endpoint, machine)
-    }
+spec fn Switch.strays_to_machine(self, endpoint: Endpoint, machine: Endpoint) -> Bool {
+  can_end_at(@aliases, :during, endpoint, machine)
+    and not can_end_at(@aliases, :after, endpoint, machine)
+}
+
+// Whether it can stray to a server that keeps running, the new primary included.
+pub spec fn Switch.strays_beyond_old_primary(self, endpoint: Endpoint) -> Bool {
+  any machine: Endpoint {
+    @strays_to_machine(endpoint, machine) and not @old_machines.has(machine)
   }
 }
 
-// Whether a mix of old and new answers can take `endpoint` to a running server that it won't lead
-// to in the end. Only the old primary is stopped.
-pub spec fn Switch.can_leave_behind(self, endpoint: Endpoint) -> Bool {
-  opaque
+// Whether it can stray to another database or an unknown server.
+pub spec fn Switch.strays_beyond_both_primaries(self, endpoint: Endpoint) -> Bool {
   any machine: Endpoint {
-    can_end_at(@aliases, :during, endpoint, machine)
+    @strays_to_machine(endpoint, machine)
       and not @old_machines.has(machine)
-      and not can_end_at(@aliases, :after, endpoint, machine)
+      and not @new_machines.has(machine)
   }
 }
 
@@ -255,8 +256,8 @@ pub fn Switch.route(self, endpoint: Endpoint) -> Route {
     }
   }
 
-  claim result.can_strand() == not @strands_no_connection(endpoint)
-  claim result.strays_to_running_server() == @can_leave_behind(endpoint)
+  claim result.strays_beyond_old_primary() == @strays_beyond_old_primary(endpoint)
+  claim result.strays_beyond_both_primaries() == @strays_beyond_both_primaries(endpoint)
 
   before = @servers(:before, endpoint)
   after = @servers(:after, endpoint)
@@ -273,9 +274,7 @@ pub fn Switch.route(self, endpoint: Endpoint) -> Route {
 fn Switch.strays_to(self, endpoint: Endpoint) -> List<Server> {
   claim every server: Server {
     result.has(server) == any machine: Endpoint {
-      can_end_at(@aliases, :during, endpoint, machine)
-        and not can_end_at(@aliases, :after, endpoint, machine)
-        and @server_at(machine) == server
+      @strays_to_machine(endpoint, machine) and @server_at(machine) == server
     }
   }
 
@@ -314,13 +313,13 @@ pub fn Route.stays_at(self, server: Server) -> Bool {
   @before == [server] and @ends_only_at(server)
 }
 
-// Whether a connection can be left open to a server that the address no longer leads to.
-pub fn Route.strays_to_running_server(self) -> Bool {
+pub fn Route.strays_beyond_old_primary(self) -> Bool {
   @strays_to.any(server => server != :old_primary)
 }
 
-// The same, for a connection that's meant to end at the new primary.
-pub fn Route.can_strand(self) -> Bool { @strays_to.any(server => server is :other | :unknown) }
+pub fn Route.strays_beyond_both_primaries(self) -> Bool {
+  @strays_to.any(server => server is :other | :unknown)
+}
 
 // Whether no alias on the way changes, and each server that it leads to is known to keep running.
 pub fn Route.is_undisturbed(self) -> Bool {

@@ -54,6 +54,9 @@ pub data Finding {
   restart_reason: RestartReason? = none,
   is_interrupted: Bool = true,
 
+  // Whether it needs no edit, but can stray to a server that it shouldn't be left on.
+  strays: Bool = false,
+
   // How long it may be given an old answer, once any edits are made.
   staleness: Staleness = Staleness {},
 }
@@ -70,13 +73,6 @@ pub fn Finding.moved_to(self, alias: Endpoint) -> Finding? {
 pub fn Finding.keeps_way_to_old_primary(self) -> Bool {
   not @faults.any(fault => fault is :wrong_hosts(_))
     and (@routes + @overridden).any(route => route.after.has(:old_primary))
-}
-
-// Whether it needs no edit, but can be left open to a server that a host no longer leads to.
-pub fn Finding.may_be_stranded(self) -> Bool {
-  @faults.is_empty() and (@routes + @overridden).any(route => {
-    if @verdict == :unaffected { route.strays_to_running_server() } else { route.can_strand() }
-  })
 }
 
 pub spec fn is_safe_to_write(switch: Switch, connection: Connection) -> Bool {
@@ -131,15 +127,16 @@ pub spec fn may_be_cut_off(switch: Switch, connection: Connection) -> Bool {
   any endpoint in target.endpoints + target.overridden { switch.led_to_old_primary(endpoint) }
 }
 
-spec fn cannot_be_stranded(switch: Switch, connection: Connection) -> Bool {
-  connection.address is :parsed(target) and every endpoint in target.endpoints + target.overridden {
-    switch.strands_no_connection(endpoint)
+spec fn strays_beyond_old_primary(switch: Switch, connection: Connection) -> Bool {
+  connection.address is :parsed(target) and any endpoint in target.endpoints + target.overridden {
+    switch.strays_beyond_old_primary(endpoint)
   }
 }
 
-spec fn can_be_left_behind(switch: Switch, connection: Connection) -> Bool {
-  connection.address is :parsed(target)
-    and any endpoint in target.endpoints + target.overridden { switch.can_leave_behind(endpoint) }
+spec fn strays_beyond_both_primaries(switch: Switch, connection: Connection) -> Bool {
+  connection.address is :parsed(target) and any endpoint in target.endpoints + target.overridden {
+    switch.strays_beyond_both_primaries(endpoint)
+  }
 }
 
 // An address that leads to none of the databases could be a piece of a password.
@@ -201,10 +198,10 @@ pub fn judge(switch: Switch, service: Service, connection: Connection) -> Findin
   }
 
   claim if result.verdict == :ready { has_way_to_new_primary(switch, connection) }
-  claim if result.verdict == :ready { cannot_be_stranded(switch, connection) }
+  claim if result.verdict == :ready { not strays_beyond_both_primaries(switch, connection) }
   claim if result.verdict == :unaffected { is_for_other_databases(switch, connection) }
   claim if result.verdict == :unaffected {
-    result.may_be_stranded() == can_be_left_behind(switch, connection)
+    result.strays == strays_beyond_old_primary(switch, connection)
   }
 
   claim outlasts_old_answers(switch, connection, result, :named, result.staleness.named)
@@ -262,10 +259,10 @@ fn judge_target(
   }
 
   claim if result.verdict == :ready { has_way_to_new_primary(switch, connection) }
-  claim if result.verdict == :ready { cannot_be_stranded(switch, connection) }
+  claim if result.verdict == :ready { not strays_beyond_both_primaries(switch, connection) }
   claim if result.verdict == :unaffected { is_for_other_databases(switch, connection) }
   claim if result.verdict == :unaffected {
-    result.may_be_stranded() == can_be_left_behind(switch, connection)
+    result.strays == strays_beyond_old_primary(switch, connection)
   }
 
   claim outlasts_old_answers(switch, connection, result, :named, result.staleness.named)
@@ -333,12 +330,13 @@ fn judge_target(
     prove is_for_other_databases(switch, connection)
     prove not may_be_cut_off(switch, connection)
     prove every at, endpoint in named {
-      all_routes[at].strays_to_running_server() == switch.can_leave_behind(endpoint)
+      all_routes[at].strays_beyond_old_primary() == switch.strays_beyond_old_primary(endpoint)
     }
 
-    prove all_routes.any(route => route.strays_to_running_server())
-      == can_be_left_behind(switch, connection)
-    return Finding { ..finding, verdict: :unaffected, is_interrupted: false }
+    prove all_routes.any(route => route.strays_beyond_old_primary())
+      == strays_beyond_old_primary(switch, connection)
+    strays = all_routes.any(route => route.strays_beyond_old_primary())
+    return Finding { ..finding, verdict: :unaffected, is_interrupted: false, strays }
   }
 
   prove every at, endpoint in named {
@@ -375,7 +373,9 @@ fn judge_target(
   }
 
   if not finding.faults.is_empty() { return finding }
-  if finding.may_be_stranded() { return Finding { ..finding, verdict: :needs_restart } }
+  if all_routes.any(route => route.strays_beyond_both_primaries()) {
+    return Finding { ..finding, verdict: :needs_restart, strays: true }
+  }
 
   // The standby's sessions outlive its promotion, so only a writer has anything to wait for.
   if all_routes.all(route => route.is_undisturbed()) {
