@@ -93,8 +93,8 @@ pub fn choose(
 fn is_movable(connection: Connection, finding: Finding) -> Bool {
   connection.address is :parsed(target)
     and not target.refuses_primary
-    and (finding.routes + finding.overridden).all(leads_only_to_primaries)
-    and finding.routes.any(route => route.before.has(:old_primary))
+    and finding.routes.all(leads_only_to_primaries)
+    and finding.routes.dialed.any(route => route.before.has(:old_primary))
 }
 
 fn leads_only_to_primaries(route: Route) -> Bool {

@@ -89,8 +89,8 @@ fn connection_lines(service: Str, finding: Finding) -> List<Text> {
   var lines: List<Text> = [
     "{service}, {finding.role} at {finding.location}: {finding.verdict.title}",
   ]
-  for at, route in finding.routes { lines.push("  host {at + 1}{route_text(route)}") }
-  for route in finding.overridden { lines.push("  overridden host{route_text(route)}") }
+  for at, route in finding.routes.dialed { lines.push("  host {at + 1}{route_text(route)}") }
+  for route in finding.routes.overridden { lines.push("  overridden host{route_text(route)}") }
   for fault in finding.faults { lines.push("  {explain(fault)}") }
   if finding.strays {
     lines.push("  It may stay connected to a server that isn't stopped.")

@@ -6,6 +6,8 @@ import ./inventory { Connection, Role, Service }
 import ./switch { Route, Server, Switch, can_end_at }
 import ./targets { Target, Unparsed }
 
+part proofs/verdicts
+
 // From the best to the worst. An edit takes effect at a restart, so the last two take one too.
 pub table Verdict | title: Str        | takes_restart: Bool {
   unaffected      | "unaffected"      | false
@@ -21,6 +23,14 @@ pub type Fault =
   | wrong_hosts(WrongHosts)
   | refuses_primary
   | unknown_beside_other  // It's for another database, but also leads to an unknown server.
+
+fn Fault.verdict(self) -> Verdict {
+  match self {
+    :unparsed(_) | :unknown_beside_other => :unknown
+    :wrong_hosts(wrong) => wrong.problem.verdict
+    :refuses_primary => :stays_behind
+  }
+}
 
 pub data WrongHosts {
   problem: HostProblem,
@@ -44,11 +54,31 @@ pub table HostProblem | verdict: Verdict {
 // What it is about a service that stops a connection from following, though its string is right.
 pub type RestartReason = never_reconnects | keeps_answers
 
+// Where each of a string's hosts leads.
+pub data Routes { dialed: List<Route> = [], overridden: List<Route> = [] }
+
+pub fn Routes.any(self, test: fn(Route) -> Bool) -> Bool {
+  @dialed.any(test) or @overridden.any(test)
+}
+
+pub fn Routes.all(self, test: fn(Route) -> Bool) -> Bool {
+  @dialed.all(test) and @overridden.all(test)
+}
+
+fn Routes.staleness(self) -> Staleness {
+  claim every route in @dialed { result.covers(route.staleness) }
+  claim every route in @overridden { result.covers(route.staleness) }
+  claim (result.named is none) == @all(route => route.staleness.named is none)
+
+  Staleness.combine(
+    @dialed.map(route => route.staleness) + @overridden.map(route => route.staleness)
+  )
+}
+
 pub data Finding {
   location: Text,
   role: Role,
-  routes: List<Route> = [],
-  overridden: List<Route> = [],
+  routes: Routes = Routes {},
   verdict: Verdict,
   faults: List<Fault> = [],
   restart_reason: RestartReason? = none,
@@ -72,7 +102,7 @@ pub fn Finding.moved_to(self, alias: Endpoint) -> Finding? {
 // Whether one of its hosts leads to the old primary, and no edit replaces that host.
 pub fn Finding.keeps_way_to_old_primary(self) -> Bool {
   not @faults.any(fault => fault is :wrong_hosts(_))
-    and (@routes + @overridden).any(route => route.after.has(:old_primary))
+    and @routes.any(route => route.after.has(:old_primary))
 }
 
 pub spec fn is_safe_to_write(switch: Switch, connection: Connection) -> Bool {
@@ -141,7 +171,7 @@ spec fn strays_beyond_both_primaries(switch: Switch, connection: Connection) -> 
 
 // An address that leads to none of the databases could be a piece of a password.
 pub spec fn holds_only_known_addresses(switch: Switch, finding: Finding) -> Bool {
-  (every route in finding.routes + finding.overridden {
+  (every route in finding.routes.dialed + finding.routes.overridden {
     if route.endpoint is some(endpoint) { switch.knows(endpoint) }
   })
     and every fault in finding.faults {
@@ -226,174 +256,112 @@ pub fn judge(switch: Switch, service: Service, connection: Connection) -> Findin
     }
   }
 
-  match connection.address {
-    :parsed(target) => judge_target(switch, service, connection, target)
+  target = match connection.address {
+    :parsed(parsed) => parsed
+    :unparsed(problem) => return faulty(switch, connection, Routes {}, [:unparsed(problem)])
+  }
 
-    // Once it's mended it may turn out to use any alias, so it's timed by the slowest.
-    :unparsed(problem) => Finding {
-      location: connection.location,
-      role: connection.role,
-      verdict: :unknown,
-      faults: [:unparsed(problem)],
-      staleness: switch.aliases.worst_staleness,
-    }
+  routes = routes_of(switch, target)
+  proof routes_settle_the_rules(switch, connection, target, routes)
+  if routes.all(route => route.stays_at(:other)) { return unaffected(connection, routes) }
+  faults = faults_of(switch, connection.role, target, routes)
+  if faults.is_empty() { return following(service, connection, routes) }
+  faulty(switch, connection, routes, faults)
+}
+
+fn routes_of(switch: Switch, target: Target) -> Routes {
+  Routes {
+    dialed: target.endpoints.map(endpoint => switch.route(endpoint)),
+    overridden: target.overridden.map(endpoint => switch.route(endpoint)),
   }
 }
 
-fn judge_target(
-  switch: Switch,
-  service: Service,
-  connection: Connection,
-  target: Target,
-) -> Finding {
-  require connection.address == :parsed(target)
-  claim holds_only_known_addresses(switch, result)
-  claim suggests_only_the_new_primary(switch, result)
-  claim leaves_other_databases_alone(switch, connection, result)
-  claim if connection.role == :writer {
-    (result.verdict is :ready | :needs_restart) == is_safe_to_write(switch, connection)
+// A connection that's for the other databases. Even the new primary is the wrong server for it.
+fn unaffected(connection: Connection, take routes: Routes) -> Finding {
+  Finding {
+    location: connection.location,
+    role: connection.role,
+    verdict: :unaffected,
+    is_interrupted: false,
+    strays: routes.any(route => route.strays_beyond_old_primary()),
+    staleness: routes.staleness(),
+    routes,
   }
+}
 
-  claim if connection.role == :reader {
-    (result.verdict is :ready | :needs_restart) == has_way_to_new_primary(switch, connection)
-  }
-
-  claim if result.verdict == :ready { has_way_to_new_primary(switch, connection) }
-  claim if result.verdict == :ready { not strays_beyond_both_primaries(switch, connection) }
-  claim if result.verdict == :unaffected { is_for_other_databases(switch, connection) }
-  claim if result.verdict == :unaffected {
-    result.strays == strays_beyond_old_primary(switch, connection)
-  }
-
-  claim outlasts_old_answers(switch, connection, result, :named, result.staleness.named)
-  claim outlasts_old_answers(switch, connection, result, :floating, result.staleness.floating)
-  claim result.faults.is_empty() == (result.verdict is :unaffected | :ready | :needs_restart)
-  claim if result.verdict == :ready and service.dns_cache == :forever {
-    result.staleness.named is none
-  }
-
-  claim if connection.role == :writer and result.verdict != :unaffected { result.is_interrupted }
-  claim if may_be_cut_off(switch, connection) {
-    result.is_interrupted and (service.reconnects or result.verdict.takes_restart)
-  }
-
-  routes = target.endpoints.map(endpoint => switch.route(endpoint))
-  overridden = target.overridden.map(endpoint => switch.route(endpoint))
-  all_routes = routes + overridden
-
-  // These tie the rules on writers and readers to the routes, which are all that the code below
-  // looks at.
-  prove is_safe_to_write(switch, connection)
-    == (not routes.is_empty()
-      and not target.refuses_primary
-      and all_end_at_new(routes)
-      and all_end_at_new(overridden))
-
-  prove has_way_to_new_primary(switch, connection)
-    == (not target.refuses_primary
-      and can_reach(routes, :new_primary)
-      and overridden.all(route => route.after.has(:new_primary)))
-
-  var finding = Finding {
+// A connection whose string is right for the new primary.
+fn following(service: Service, connection: Connection, take routes: Routes) -> Finding {
+  staleness = routes.staleness()
+  strays = routes.any(route => route.strays_beyond_both_primaries())
+  is_undisturbed = routes.all(route => route.is_undisturbed())
+  reason = if strays or is_undisturbed { none } else { restart_reason(service, staleness) }
+  Finding {
     location: connection.location,
     role: connection.role,
     routes,
-    overridden,
-    verdict: :ready,
-    staleness: Staleness.combine(all_routes.map(route => route.staleness)),
+    verdict: if strays or reason is not none { :needs_restart } else { :ready },
+    restart_reason: reason,
+
+    // The standby's sessions outlive its promotion, so only a writer has to wait for that.
+    is_interrupted: connection.role == :writer or not is_undisturbed,
+    strays,
+    staleness,
+  }
+}
+
+// A connection whose string has to be edited. It's timed by the hosts that it will have then.
+fn faulty(
+  switch: Switch,
+  connection: Connection,
+  take routes: Routes,
+  take faults: List<Fault>,
+) -> Finding {
+  staleness = match faults {
+    // Once it's mended it may turn out to use any alias, so it's timed by the slowest.
+    [:unparsed(_)] => switch.aliases.worst_staleness
+    [:wrong_hosts(wrong), ..] => switch.aliases.staleness(wrong.replacement.host)
+    else => routes.staleness()
   }
 
-  spec named = target.endpoints + target.overridden
-  prove every at, endpoint in named { all_routes[at] == switch.route(endpoint) }
-  prove every route in all_routes { finding.staleness.covers(route.staleness) }
-  prove every endpoint in named {
-    finding.staleness.covers(switch.aliases.staleness(endpoint.host))
+  is_in_doubt = faults.all(fault => fault.verdict() == :unknown)
+  Finding {
+    location: connection.location,
+    role: connection.role,
+    routes,
+    verdict: if is_in_doubt { :unknown } else { :stays_behind },
+    faults,
+    staleness,
+  }
+}
+
+// A fault in the hosts is listed first.
+fn faults_of(switch: Switch, role: Role, target: Target, routes: Routes) -> List<Fault> {
+  claim result.is_empty() == (not target.refuses_primary and routes.suit(role))
+  claim if is_meant_for_others(routes) { result == [:unknown_beside_other] }
+  claim every at, fault in result {
+    fault is not :unparsed(_)
+      and if fault is :wrong_hosts(wrong) {
+        at == 0 and wrong.replacement == replacement_for(switch, routes)
+      }
   }
 
-  prove every endpoint in named {
-    switch.aliases.has_settled(:named, endpoint.host, finding.staleness.named)
-      and switch.aliases.has_settled(:floating, endpoint.host, finding.staleness.floating)
-  }
+  if is_meant_for_others(routes) { return [:unknown_beside_other] }
 
-  if all_routes.all(route => route.stays_at(:other)) {
-    // Its first host leads to another database, so it isn't a writer that should be called ready.
-    prove routes.is_empty() or all_routes[0].ends_only_at(:other)
-    prove not is_safe_to_write(switch, connection)
-    prove every at, endpoint in named {
-      all_routes[at].stays_at(:other)
-        and switch.only_reaches_others(endpoint)
-        and not switch.led_to_old_primary(endpoint)
-    }
-
-    prove every endpoint in target.endpoints { named.has(endpoint) }
-    prove every endpoint in target.overridden { named.has(endpoint) }
-    prove is_for_other_databases(switch, connection)
-    prove not may_be_cut_off(switch, connection)
-    prove every at, endpoint in named {
-      all_routes[at].strays_beyond_old_primary() == switch.strays_beyond_old_primary(endpoint)
-    }
-
-    prove all_routes.any(route => route.strays_beyond_old_primary())
-      == strays_beyond_old_primary(switch, connection)
-    strays = all_routes.any(route => route.strays_beyond_old_primary())
-    return Finding { ..finding, verdict: :unaffected, is_interrupted: false, strays }
-  }
-
-  prove every at, endpoint in named {
-    all_routes[at].ever_ends_at(:other) == switch.ever_leads_to(endpoint, :other)
-      and all_routes[at].ever_ends_at(:old_primary) == switch.ever_leads_to(endpoint, :old_primary)
-      and all_routes[at].ever_ends_at(:new_primary) == switch.ever_leads_to(endpoint, :new_primary)
-  }
-
-  prove if belongs_elsewhere(switch, connection) { is_meant_for_others(all_routes) }
-  if is_meant_for_others(all_routes) {
-    prove every route in routes { all_routes.has(route) }
-    prove not can_reach(routes, :new_primary)
-    return Finding { ..finding, verdict: :unknown, faults: [:unknown_beside_other] }
-  }
-
-  if host_problem(connection.role, routes, overridden) is some(problem) {
-    replacement = replacement_for(switch, all_routes)
-    prove replacement == switch.databases.new_primary
-      or switch.only_reaches_new_primary(replacement)
-    finding.verdict = problem.verdict
-    finding.faults.push(:wrong_hosts(WrongHosts {
+  var faults = List<Fault>()
+  if host_problem(role, routes) is some(problem) {
+    faults.push(:wrong_hosts(WrongHosts {
       problem,
-      replacement,
+      replacement: replacement_for(switch, routes),
       has_override: target.has_override,
       family: target.family,
     }))
-
-    finding.staleness = switch.aliases.staleness(replacement.host)
   }
 
-  if target.refuses_primary {
-    finding.verdict = :stays_behind
-    finding.faults.push(:refuses_primary)
-  }
-
-  if not finding.faults.is_empty() { return finding }
-  if all_routes.any(route => route.strays_beyond_both_primaries()) {
-    return Finding { ..finding, verdict: :needs_restart, strays: true }
-  }
-
-  // The standby's sessions outlive its promotion, so only a writer has anything to wait for.
-  if all_routes.all(route => route.is_undisturbed()) {
-    prove every route in all_routes {
-      route.staleness.named is none and not route.before.has(:old_primary)
-    }
-
-    prove finding.staleness.named is none
-    prove not may_be_cut_off(switch, connection)
-    return Finding { ..finding, is_interrupted: connection.role == :writer }
-  }
-
-  finding.restart_reason = restart_reason(service, finding.staleness)
-  if finding.restart_reason is not none { finding.verdict = :needs_restart }
-  finding
+  if target.refuses_primary { faults.push(:refuses_primary) }
+  faults
 }
 
-fn is_meant_for_others(routes: [Route]) -> Bool {
+fn is_meant_for_others(routes: Routes) -> Bool {
   routes.any(route => route.ever_ends_at(:other))
     and not routes.any(
       route => route.ever_ends_at(:old_primary) or route.ever_ends_at(:new_primary)
@@ -402,28 +370,30 @@ fn is_meant_for_others(routes: [Route]) -> Bool {
 
 // A reader needs a way to the new primary by one of the hosts that it dials, and by each that's
 // overridden. A writer must have no way to anywhere else.
-fn host_problem(role: Role, routes: [Route], overridden: [Route]) -> HostProblem? {
-  claim if role == :writer {
-    (result is none)
-      == (not routes.is_empty() and all_end_at_new(routes) and all_end_at_new(overridden))
+spec fn Routes.suit(self, role: Role) -> Bool {
+  match role {
+    :reader =>
+      can_reach(@dialed, :new_primary) and @overridden.all(route => route.after.has(:new_primary))
+    :writer => not @dialed.is_empty() and all_end_at_new(@dialed) and all_end_at_new(@overridden)
   }
+}
 
-  reaches_new = can_reach(routes, :new_primary)
+fn host_problem(role: Role, routes: Routes) -> HostProblem? {
+  claim (result is none) == routes.suit(role)
+
+  reaches_new = can_reach(routes.dialed, :new_primary)
   if role == :reader and reaches_new {
-    return if overridden.all(route => route.after.has(:new_primary)) {
-      none
-    } else {
-      :driver_dependent
-    }
+    suits_any_driver = routes.overridden.all(route => route.after.has(:new_primary))
+    return if suits_any_driver { none } else { :driver_dependent }
   }
 
-  if can_reach(routes, :old_primary) {
+  if can_reach(routes.dialed, :old_primary) {
     return if reaches_new { :falls_back } else { :left_on_old }
   }
 
-  if can_reach(routes, :other) { return :other_database }
-  if not reaches_new or not all_end_at_new(routes) { return :unknown_server }
-  if all_end_at_new(overridden) { none } else { :driver_dependent }
+  if can_reach(routes.dialed, :other) { return :other_database }
+  if not reaches_new or not all_end_at_new(routes.dialed) { return :unknown_server }
+  if all_end_at_new(routes.overridden) { none } else { :driver_dependent }
 }
 
 fn can_reach(routes: [Route], server: Server) -> Bool {
@@ -433,8 +403,9 @@ fn can_reach(routes: [Route], server: Server) -> Bool {
 fn all_end_at_new(routes: [Route]) -> Bool { routes.all(route => route.ends_only_at(:new_primary)) }
 
 // A host that the string already has is preferred, since it may be an alias that suits both sides.
-fn replacement_for(switch: Switch, routes: [Route]) -> Endpoint {
-  routes.first_where(route => route.ends_only_at(:new_primary))?.endpoint
+fn replacement_for(switch: Switch, routes: Routes) -> Endpoint {
+  in_order = routes.dialed + routes.overridden
+  in_order.first_where(route => route.ends_only_at(:new_primary))?.endpoint
     else switch.databases.new_primary
 }
 
