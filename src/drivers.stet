@@ -67,20 +67,39 @@ pub const redirecting_options = word_set("""
   unix_sock unix_socket
   """)
 
-// The values of libpq's target_session_attrs, and of JDBC's targetServerType.
-const libpq_session_values = word_set("any primary read-write prefer-standby read-only standby")
+// The options that replace the URL's own hosts or ports.
+pub const override_options = word_set("host hostaddr port")
 
-const jdbc_session_values =
-  word_set("any primary master preferPrimary preferSecondary preferSlave secondary slave")
+// The options that ask for a kind of server, libpq's and JDBC's, with the values that each takes.
+pub const session_options: Map<Text, Set<Text>> = Map.of_pairs([
+  ("target_session_attrs", word_set("any primary read-write prefer-standby read-only standby")),
+  (
+    "targetservertype",
+    word_set("any primary master preferPrimary preferSecondary preferSlave secondary slave"),
+  ),
+])
 
 pub const standby_only_values = word_set("read-only standby secondary slave")
 
-pub fn takes_session_value(option: Str, value: Str) -> Bool {
-  match option {
-    "target_session_attrs" => libpq_session_values.has(value)
-    "targetservertype" => jdbc_session_values.has(value)
-    else => panic("it's a session option")
-  }
+// The only options whose values are read. Any other's could be a password.
+pub const options_to_read = override_options.keys() + session_options.keys()
+
+// Whether the option is known to have a say in which server a driver ends up on.
+pub fn chooses_server(name: Str) -> Bool {
+  override_options.has(name) or session_options.has(name) or redirecting_options.has(name)
+}
+
+// An option that was put on both lists by mistake wouldn't count as harmless.
+pub fn is_harmless(name: Str) -> Bool {
+  harmless_options.has(name) and not redirecting_options.has(name)
+}
+
+pub fn is_unknown_session_value(option: Str, value: Str) -> Bool {
+  session_options.get(option) is some(values) and not values.has(value)
+}
+
+pub fn asks_for_standby(option: Str, value: Str) -> Bool {
+  session_options.has(option) and standby_only_values.has(value)
 }
 
 fn word_set(text: Str) -> Set<Text> { Set.of(text.words().map(word => copy word)) }

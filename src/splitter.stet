@@ -20,10 +20,10 @@ pub data Parts {
 pub type SplitError = not_a_url | unescaped | malformed
 
 port Splitter {
-  split(url: Str, option_names: [Str]) readonly -> Parts fails SplitError | glue.LibraryError
+  split(url: Str, option_names: [Text]) readonly -> Parts fails SplitError | glue.LibraryError
 }
 
-pub fn split(url: Str, option_names: [Str]) -> Parts {
+pub fn split(url: Str, option_names: [Text]) -> Parts {
   // Any other exception is a bug in splitter.py. Its message may quote the URL, so it's dropped.
   Splitter.split(url, option_names) catch glue.LibraryError(_) { panic("splitter.py failed") }
 }

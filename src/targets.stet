@@ -36,9 +36,6 @@ pub table Unparsed | remedy: Str {
   unknown_value    | "correct the value of target_session_attrs or targetServerType"
 }
 
-const override_options: List<Str> = ["host", "hostaddr", "port"]
-const session_options: List<Str> = ["target_session_attrs", "targetservertype"]
-
 // The items of an option's value, or `otherwise` if the string doesn't have that option.
 spec fn listed(parts: Parts, name: Str, otherwise: [Text]) -> [Text] {
   option = parts.options.first_where(each => each.name == name) else return otherwise
@@ -56,43 +53,38 @@ spec fn endpoint_of(host: Text, port: Text, family: Family) -> Endpoint? {
   }
 }
 
-spec fn Target.has(self, endpoint: Endpoint?) -> Bool {
-  endpoint is some(valid) and (@endpoints.has(valid) or @overridden.has(valid))
+spec fn is_among(endpoint: Endpoint?, endpoints: [Endpoint]) -> Bool {
+  endpoint is some(valid) and endpoints.has(valid)
 }
 
-spec fn dials_as_libpq_does(parts: Parts, family: Family, target: Target) -> Bool {
+spec fn dials_as_libpq_does(parts: Parts, family: Family, endpoints: [Endpoint]) -> Bool {
   dialed = listed(parts, "hostaddr", listed(parts, "host", parts.entries.map(entry => entry.host)))
   ports = listed(parts, "port", parts.entries.map(entry => entry.port))
-  target.endpoints.size == dialed.size and dialed.size > 0 and every at in 0..dialed.size {
-    target.endpoints[at] == endpoint_of(dialed[at], port_at(ports, at), family)
+  endpoints.size == dialed.size and dialed.size > 0 and every at in 0..dialed.size {
+    endpoints[at] == endpoint_of(dialed[at], port_at(ports, at), family)
   }
 }
 
 // Whichever of the string's hosts a driver prefers, it's there to be judged.
-spec fn hides_no_host(parts: Parts, family: Family, target: Target) -> Bool {
+spec fn hides_no_host(parts: Parts, family: Family, judged: [Endpoint]) -> Bool {
   ports = listed(parts, "port", parts.entries.map(entry => entry.port))
   (every entry in parts.entries {
-    entry.host == "" or target.has(endpoint_of(entry.host, entry.port, family))
+    entry.host == "" or is_among(endpoint_of(entry.host, entry.port, family), judged)
   })
     and (every at, host in listed(parts, "host", []) {
-      host == "" or target.has(endpoint_of(host, port_at(ports, at), family))
+      host == "" or is_among(endpoint_of(host, port_at(ports, at), family), judged)
     })
 }
 
 // Whether `target` is where a driver goes that obeys every option known to choose the server.
 spec fn obeys_options(parts: Parts, target: Target) -> Bool {
   drivers.family_of(parts.scheme) is some(family)
-    and dials_as_libpq_does(parts, family, target)
-    and hides_no_host(parts, family, target)
+    and dials_as_libpq_does(parts, family, target.endpoints)
+    and hides_no_host(parts, family, target.endpoints + target.overridden)
     and (every name in parts.other_option_names { not drivers.redirecting_options.has(name) })
     and target.refuses_primary == any option in parts.options {
-      session_options.has(option.name) and drivers.standby_only_values.has(option.value)
+      drivers.session_options.has(option.name) and drivers.standby_only_values.has(option.value)
     }
-}
-
-// Whether the option is known to have a say in which server a driver ends up on.
-pub fn chooses_server(name: Str) -> Bool {
-  override_options.has(name) or session_options.has(name) or drivers.redirecting_options.has(name)
 }
 
 // Reads the string as if it had none of the `ignored` options.
@@ -108,7 +100,7 @@ pub fn parse(url: Str, ignored: IgnoredOptions = IgnoredOptions.new([])) -> Targ
     any splitter.split(given, _) returned split { given == url and obeys_options(split, result) }
   }
 
-  parts = splitter.split(url, override_options + session_options) catch problem {
+  parts = splitter.split(url, drivers.options_to_read) catch problem {
     fail match problem {
       :not_a_url => Unparsed.not_a_url
       :unescaped => Unparsed.unescaped
@@ -146,11 +138,34 @@ fn target_of(parts: Parts) -> Target {
     fail Unparsed.repeated_option
   }
 
-  for name in parts.other_option_names {
-    if drivers.redirecting_options.has(name) { fail Unparsed.set_elsewhere }
-    if not drivers.harmless_options.has(name) {
-      fail if has_unknown_value(parts) { Unparsed.unknown_value } else { Unparsed.unknown_option }
-    }
+  unusual = parts.other_option_names.first_where(name => not drivers.is_harmless(name))
+  if unusual is some(name) and drivers.redirecting_options.has(name) { fail Unparsed.set_elsewhere }
+
+  // An unknown option could choose the server, so the hosts aren't read. But an unknown value is
+  // reported in its place, since listing the option wouldn't mend the string.
+  found = if unusual is none { some(hosts_of(parts, family)) } else { none }
+  if parts.options.any(option => drivers.is_unknown_session_value(option.name, option.value)) {
+    fail Unparsed.unknown_value
+  }
+
+  (endpoints, overridden) = found else fail Unparsed.unknown_option
+  Target {
+    family,
+    endpoints,
+    overridden,
+    has_override: parts.options.any(option => drivers.override_options.has(option.name)),
+    refuses_primary: parts.options.any(
+      option => drivers.asks_for_standby(option.name, option.value)
+    ),
+  }
+}
+
+// Returns the hosts that are dialed, and those that are overridden.
+fn hosts_of(parts: Parts, family: Family) -> (List<Endpoint>, List<Endpoint>) {
+  claim if succeeds { dials_as_libpq_does(parts, family, result.0) }
+  claim if succeeds { hides_no_host(parts, family, result.0 + result.1) }
+  claim if succeeds {
+    every host in listed(parts, "hostaddr", []) { addr.parse(host) is not none }
   }
 
   // The URL's own hosts give way to the host option, and that gives way to hostaddr.
@@ -190,26 +205,7 @@ fn target_of(parts: Parts) -> Target {
 
   overridden = Set.of(written).difference(Set.of(endpoints)).keys()
   prove every endpoint in written { endpoints.has(endpoint) or overridden.has(endpoint) }
-  Target {
-    family,
-    overridden,
-    endpoints,
-    has_override: parts.options.any(option => override_options.has(option.name)),
-    refuses_primary: refuses_primary(parts),
-  }
-}
-
-fn has_unknown_value(parts: Parts) -> Bool {
-  parts.options.any(option => {
-    session_options.has(option.name) and not drivers.takes_session_value(option.name, option.value)
-  })
-}
-
-fn refuses_primary(parts: Parts) -> Bool {
-  if has_unknown_value(parts) { fail Unparsed.unknown_value }
-  parts.options.any(option => {
-    session_options.has(option.name) and drivers.standby_only_values.has(option.value)
-  })
+  (endpoints, overridden)
 }
 
 fn option_list(parts: Parts, name: Str) -> List<Text>? {
