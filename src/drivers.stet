@@ -1,12 +1,18 @@
-// What's known of the database drivers: their schemes, and what their options do.
+// What's known of the database drivers: their schemes, their sockets, and what their options do.
 //
 // Drivers have too many ways to dial somewhere else for a list of those to be complete. So these
 // lists say what's understood, and a string with anything else is unparsed.
-import ./hosts { Port }
+import ./hosts { Host, Port }
 
 pub table Family | default_port: Port {
   postgres       | 5432
   mysql          | 3306
+}
+
+// The clients of MySQL and MariaDB don't look localhost up. So such a string isn't parsed if it has
+// that name, and no edit may put it there.
+pub fn Family.takes_for_socket(self, host: Host) -> Bool {
+  self == :mysql and host.name == "localhost"
 }
 
 // What may follow a + in a scheme. With srv or pyodbc, the URL's host isn't the one that's dialed.

@@ -81,8 +81,9 @@ pub fn choose(
     }
   }
 
-  alias =
-    best_alias(inventory, suitable, service, unmoved.findings, earlier) else fail Obstacle.no_alias
+  if suitable.is_empty() { fail Obstacle.no_alias }
+  alias = best_alias(inventory, suitable, service, unmoved.findings, earlier)
+    else fail Obstacle.restarts_anyway
   edited = with_edits(service, unmoved.findings, alias)
   outcome = plan.outcome_of(inventory, edited, earlier)
   if outcome.verdict.takes_restart { fail Obstacle.restarts_anyway }
@@ -101,8 +102,8 @@ fn leads_only_to_primaries(route: Route) -> Bool {
   (route.before + route.after).all(server => server is :old_primary | :new_primary)
 }
 
-// Returns the first alias with the shortest interruption, among those that don't force a restart if
-// there are any.
+// Returns the first alias with the shortest interruption, among those that the service's edited
+// strings can name and that don't force a restart.
 //
 // This tries every alias for every service, so it works out just the alias's own part each time.
 fn best_alias(
@@ -126,15 +127,27 @@ fn best_alias(
   )
 
   families = edited_families(service, findings)
-  best = try suitable.min_by(alias => {
-    forces_restart = alias.strays_beyond_both_primaries
-      or verdicts.restart_reason(service, alias.staleness) is not none
-      or families.any(family => targets.is_socket(family, alias.endpoint.host))
+  var best: Int? = none, best_back_at = Int.max_value()
+  for at, alias in suitable {
+    if forces_restart(service, alias) or not can_name(families, alias) { continue }
     reconnected_at = plan.reconnected_at(inventory, service, alias.staleness, is_interrupted: true)
-    (forces_restart, max(soonest, reconnected_at))
-  })
+    back_at = max(soonest, reconnected_at)
+    if back_at < best_back_at {
+      best = at
+      best_back_at = back_at
+    }
+  }
 
-  best.endpoint
+  suitable[try best].endpoint
+}
+
+fn forces_restart(service: Service, alias: SuitableAlias) -> Bool {
+  alias.strays_beyond_both_primaries
+    or verdicts.restart_reason(service, alias.staleness) is not none
+}
+
+fn can_name(families: [Family], alias: SuitableAlias) -> Bool {
+  not families.any(family => family.takes_for_socket(alias.endpoint.host))
 }
 
 fn edited_families(service: Service, findings: [Finding]) -> List<Family> {
@@ -161,6 +174,5 @@ fn with_edits(service: Service, findings: [Finding], alias: Endpoint) -> Service
 // What a string is read as once `alias` is its only host, and no option overrides that.
 fn with_only(address: Address, alias: Endpoint) -> Address {
   :parsed(target) = address else return address
-  if targets.is_socket(target.family, alias.host) { return :unparsed(:mysql_localhost) }
   :parsed(Target { ..target, endpoints: [alias], overridden: [], has_override: false })
 }

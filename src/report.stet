@@ -6,7 +6,6 @@ import unicode
 import ./plan { Outcome, Plan, Restart }
 import ./preparation { Preparation }
 import ./switch { Route, Server }
-import ./targets
 import ./verdicts { Fault, Finding, HostProblem, RestartReason, WrongHosts }
 
 pub fn render(plan: Plan) -> Text {
@@ -152,11 +151,15 @@ fn remedy(fault: Fault) -> Text {
 }
 
 fn hosts_remedy(wrong: WrongHosts) -> Text {
-  is_socket = targets.is_socket(wrong.family, wrong.replacement.host)
-  host = if is_socket { "the new primary's IP address and port" } else { "{wrong.replacement}" }
+  host = if wrong.needs_ip_address {
+    "the new primary's IP address and port"
+  } else {
+    "{wrong.replacement}"
+  }
+
   var text = "make {host} the only host"
   if wrong.has_override { text += ", with no host, hostaddr or port option" }
-  if is_socket { text += ", and check again" }
+  if wrong.needs_ip_address { text += ", and check again" }
   if wrong.problem != :unknown_server { return text }
   "add its unknown server to the inventory, or else {text}"
 }

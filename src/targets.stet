@@ -214,11 +214,6 @@ fn option_list(parts: Parts, name: Str) -> List<Text>? {
 
 fn comma_separated(value: Str) -> List<Text> { value.split(',').map(item => copy item) }
 
-// The clients of MySQL and MariaDB don't look this name up.
-pub fn is_socket(family: Family, host: Host) -> Bool {
-  family == :mysql and host.name == "localhost"
-}
-
 // A single port serves every host, and an empty one stands for the default.
 fn pair_up(names: [Text], ports: [Text], family: Family) -> List<Endpoint> {
   claim if succeeds {
@@ -244,7 +239,7 @@ fn pair_up(names: [Text], ports: [Text], family: Family) -> List<Endpoint> {
 
     if name.starts_with("/") { fail Unparsed.set_elsewhere }
     host = Host.read(name) else fail Unparsed.bad_host
-    if is_socket(family, host) { fail Unparsed.mysql_localhost }
+    if family.takes_for_socket(host) { fail Unparsed.mysql_localhost }
     endpoints.push(Endpoint { host, port })
   }
 

@@ -1,6 +1,5 @@
 // Predicts what one connection does when the databases are switched, and what to edit.
 import ./aliases { Kind, Staleness }
-import ./drivers { Family }
 import ./hosts { Endpoint, Host }
 import ./inventory { Connection, Role, Service }
 import ./switch { Route, Server, Switch, can_end_at }
@@ -37,10 +36,10 @@ pub data WrongHosts {
 
   // The one host that the string should name.
   replacement: Endpoint,
-  has_override: Bool,
 
-  // Some drivers would take the replacement's name for a socket.
-  family: Family,
+  // Whether it has to be given as an IP address, since the driver takes its name for a socket.
+  needs_ip_address: Bool,
+  has_override: Bool,
 }
 
 pub table HostProblem | verdict: Verdict {
@@ -93,10 +92,12 @@ pub data Finding {
 
 pub fn Finding.needs_edits(self) -> Bool { not @faults.is_empty() }
 
-// The same edit of its hosts, but to `alias`. It's none unless that's the one edit that it needs.
+// The same edit of its hosts, but to an alias that its string can name. It's none unless that's the
+// one edit that it needs.
 pub fn Finding.moved_to(self, alias: Endpoint) -> Finding? {
   [:wrong_hosts(wrong)] = @faults else return none
-  Finding { ..self, faults: [:wrong_hosts(WrongHosts { ..wrong, replacement: alias })] }
+  moved = WrongHosts { ..wrong, replacement: alias, needs_ip_address: false }
+  Finding { ..self, faults: [:wrong_hosts(moved)] }
 }
 
 // Whether one of its hosts leads to the old primary, and no edit replaces that host.
@@ -349,11 +350,12 @@ fn faults_of(switch: Switch, role: Role, target: Target, routes: Routes) -> List
 
   var faults = List<Fault>()
   if host_problem(role, routes) is some(problem) {
+    replacement = replacement_for(switch, routes)
     faults.push(:wrong_hosts(WrongHosts {
       problem,
-      replacement: replacement_for(switch, routes),
+      needs_ip_address: target.family.takes_for_socket(replacement.host),
+      replacement,
       has_override: target.has_override,
-      family: target.family,
     }))
   }
 
