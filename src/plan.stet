@@ -1,6 +1,7 @@
 // Gives each service its verdict, and works out when it restarts and when it's back.
 //
-// Times are in seconds from the moment when the old primary is stopped.
+// Times are in seconds. In a plan for the switch, they count from when the old primary is stopped.
+// In one from `make_beforehand`, they count from when its restarts are begun.
 import ./aliases { Kind, Staleness }
 import ./inventory { Inventory, Label, Service }
 import ./switch { Databases }
@@ -194,19 +195,12 @@ pub fn make(inventory: Inventory) -> Plan {
     }
   }
 
-  var outcomes = Map<Label, Outcome>()
-  for service in inventory.services {
-    if outcomes.has(service.name) { panic("the inventory has no two services of one name") }
-    outcomes[service.name] = outcome_of(inventory, service, outcomes)
-  }
+  outcomes = plan_in_turn(inventory.services, (_, service, earlier) => {
+    outcome_of(inventory, service, earlier)
+  })
 
   proof follows_all_dependencies(inventory.services, outcomes)
-  Plan {
-    databases: inventory.switch.databases,
-    promotion_seconds: inventory.promotion_seconds,
-    restarts: restart_order(outcomes),
-    outcomes,
-  }
+  plan_of(inventory, outcomes)
 }
 
 spec fn restarts_if_edited(service: Service, outcome: Outcome) -> Bool {
@@ -238,20 +232,39 @@ pub spec fn restarts_each_edited_service(services: [Service], plan: Plan) -> Boo
 // Plans the restarts that come before the switch, with times from when they're started. `edits` has
 // a list for each service, which is empty unless that's edited beforehand.
 pub fn make_beforehand(inventory: Inventory, edits: [List<Finding>]) -> Plan {
+  // The next claim includes this one, but the prover needs it spelled out to follow the loop.
+  claim every service in inventory.services {
+    result.outcomes.get(service.name) is some(outcome) and restarts_if_edited(service, outcome)
+  }
+
   claim restarts_each_edited_service(inventory.services, result)
   claim every _, outcome in result.outcomes { edits.has(outcome.findings) }
 
-  var outcomes = Map<Label, Outcome>()
-  for at, service in inventory.services {
-    invariant every done in inventory.services[..at] {
-      outcomes.get(done.name) is some(outcome) and restarts_if_edited(done, outcome)
-    }
-
-    if outcomes.has(service.name) { panic("the inventory has no two services of one name") }
-    outcomes[service.name] = outcome_beforehand(service, edits[at], outcomes)
-  }
+  outcomes = plan_in_turn(inventory.services, (at, service, earlier) => {
+    outcome_beforehand(service, edits[at], earlier)
+  })
 
   proof follows_all_dependencies(inventory.services, outcomes)
+  plan_of(inventory, outcomes)
+}
+
+// `outcome_for` is given each service's position, the service, and the outcomes of those before it.
+pub fn plan_in_turn(
+  services: [Service],
+  outcome_for: fn(Int, Service, Map<Label, Outcome>) -> Outcome,
+) -> Map<Label, Outcome> {
+  var outcomes = Map<Label, Outcome>()
+  for at, service in services {
+    if outcomes.has(service.name) { panic("the inventory has no two services of one name") }
+    outcomes[service.name] = outcome_for(at, service, outcomes)
+  }
+
+  outcomes
+}
+
+fn plan_of(inventory: Inventory, take outcomes: Map<Label, Outcome>) -> Plan {
+  proved require are_consistent(outcomes)
+
   Plan {
     databases: inventory.switch.databases,
     promotion_seconds: inventory.promotion_seconds,
@@ -263,20 +276,12 @@ pub fn make_beforehand(inventory: Inventory, edits: [List<Finding>]) -> Plan {
 fn outcome_beforehand(service: Service, edits: [Finding], earlier: Map<Label, Outcome>) -> Outcome {
   proved require are_consistent(earlier)
   claim restarts_if_edited(service, result)
+  claim result.findings == edits
   claim every name in service.depends_on {
     earlier.get(name) is some(needed) and comes_after(result, needed)
   }
 
-  wait = wait_for_dependencies(service, earlier)
-  is_restarted = not edits.is_empty()
-  Outcome {
-    rank: earlier.size,
-    verdict: worst_verdict(edits),
-    findings: edits,
-    restart_at: if is_restarted { wait.until } else { none },
-    back_at: if is_restarted { wait.until + service.restart_seconds } else { wait.until },
-    waits_for: wait.names,
-  }
+  after_dependencies(service, edits, earlier, is_restarted: not edits.is_empty(), soonest: 0)
 }
 
 // `earlier` has the outcomes of the services that it depends on.
@@ -297,32 +302,36 @@ pub fn outcome_of(inventory: Inventory, service: Service, earlier: Map<Label, Ou
     earlier.get(name) is some(needed) and comes_after(result, needed)
   }
 
-  wait = wait_for_dependencies(service, earlier)
   findings =
     service.connections.map(connection => verdicts.judge(inventory.switch, service, connection))
-  verdict = worst_verdict(findings)
   staleness = Staleness.combine(findings.map(finding => finding.staleness))
-
-  // A service that restarted any sooner could be given an old answer, and keep it.
-  if verdict.takes_restart {
-    start = max(settled_at(inventory, staleness), wait.until)
-    return Outcome {
-      rank: earlier.size,
-      verdict,
-      findings,
-      restart_at: start,
-      back_at: start + service.restart_seconds,
-      waits_for: wait.names,
-    }
+  is_restarted = worst_verdict(findings).takes_restart
+  soonest = if is_restarted {
+    // A service that restarted any sooner could be given an old answer, and keep it.
+    settled_at(inventory, staleness)
+  } else {
+    reconnected_at(inventory, service, staleness, findings.any(finding => finding.is_interrupted))
   }
 
-  is_interrupted = findings.any(finding => finding.is_interrupted)
+  after_dependencies(service, findings, earlier, is_restarted, soonest)
+}
+
+// `soonest` is when the service would restart, or else be back, if it depended on no other.
+fn after_dependencies(
+  service: Service,
+  take findings: List<Finding>,
+  earlier: Map<Label, Outcome>,
+  is_restarted: Bool,
+  soonest: Int,
+) -> Outcome {
+  wait = wait_for_dependencies(service, earlier)
+  at = max(soonest, wait.until)
   Outcome {
     rank: earlier.size,
-    verdict,
+    verdict: worst_verdict(findings),
     findings,
-    restart_at: none,
-    back_at: max(reconnected_at(inventory, service, staleness, is_interrupted), wait.until),
+    restart_at: if is_restarted { at } else { none },
+    back_at: if is_restarted { at + service.restart_seconds } else { at },
     waits_for: wait.names,
   }
 }

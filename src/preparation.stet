@@ -11,7 +11,7 @@ pub data LoweredTtl { alias: Host, from: u32, to: u32 }
 // All that the report may show.
 pub data Preparation {
   // In the inventory's order.
-  lowered: List<LoweredTtl>,
+  lowered_ttls: List<LoweredTtl>,
 
   // The edits to make beforehand, and the restarts that put them live.
   beforehand: Plan,
@@ -61,24 +61,25 @@ pub fn make(inventory: Inventory) -> Preparation {
     if alias.is_changed()
         and alias.lowest_ttl_seconds is some(lowest)
         and lowest < alias.ttl_seconds {
-      result.lowered.has(LoweredTtl { alias: name, from: alias.ttl_seconds, to: lowest })
+      result.lowered_ttls.has(LoweredTtl { alias: name, from: alias.ttl_seconds, to: lowest })
     }
   }
 
-  lowered = Inventory { ..inventory, switch: inventory.switch.with_lowered_ttls() }
-  decisions = decide_all(lowered)
+  with_low_ttls = Inventory { ..inventory, switch: inventory.switch.with_lowered_ttls() }
+  decisions = decide_all(with_low_ttls)
   prove every decision in decisions { are_safe_beforehand(inventory.switch, decision.edits) } by {
-    moves.safety_ignores_ttls(lowered.switch, inventory.switch)
+    moves.safety_ignores_ttls(with_low_ttls.switch, inventory.switch)
   }
 
-  at_switch = plan.make(Inventory { ..lowered, services: decisions.map(each => copy each.service) })
+  services = decisions.map(each => copy each.service)
+  at_switch = plan.make(Inventory { ..with_low_ttls, services })
   unprepared = plan.make(inventory)
   if not is_never_later(at_switch, unprepared) {
     panic("preparing never lengthens an interruption")
   }
 
   Preparation {
-    lowered: inventory.switch.aliases.by_name.filter_map((name, alias) => LoweredTtl {
+    lowered_ttls: inventory.switch.aliases.by_name.filter_map((name, alias) => LoweredTtl {
       alias: name,
       from: alias.ttl_seconds,
       to: try alias.lower_ttl(),
@@ -100,13 +101,13 @@ fn decide_all(inventory: Inventory) -> List<Decision> {
   claim every decision in result { are_safe_beforehand(inventory.switch, decision.edits) }
 
   suitable = moves.suitable_aliases(inventory.switch)
-  var decisions = List<Decision>(), outcomes = Map<Label, Outcome>()
-  for service in inventory.services {
-    if outcomes.has(service.name) { panic("the inventory has no two services of one name") }
-    decision = decide(inventory, suitable, service, outcomes)
-    outcomes[service.name] = decision.outcome
+  var decisions = List<Decision>()
+  _ = plan.plan_in_turn(inventory.services, (_, service, earlier) => {
+    decision = decide(inventory, suitable, service, earlier)
+    outcome = copy decision.outcome
     decisions.push(decision)
-  }
+    outcome
+  })
 
   decisions
 }
@@ -141,11 +142,11 @@ fn decide(
 
 // How long after these steps are started the switch may begin. It's none if there are no steps.
 pub fn Preparation.wait_seconds(self) -> Int? {
-  claim every ttl in @lowered { result is some(wait) and wait >= ttl.from }
+  claim every ttl in @lowered_ttls { result is some(wait) and wait >= ttl.from }
   claim if not @beforehand.restarts.is_empty() {
     every _, outcome in @beforehand.outcomes { result is some(wait) and wait >= outcome.back_at }
   }
 
-  if @lowered.is_empty() and @beforehand.restarts.is_empty() { return none }
-  max(@beforehand.finished_at(), @lowered.map(ttl => ttl.from).max() else 0)
+  if @lowered_ttls.is_empty() and @beforehand.restarts.is_empty() { return none }
+  max(@beforehand.finished_at(), @lowered_ttls.map(ttl => ttl.from).max() else 0)
 }

@@ -29,7 +29,7 @@ pub fn render(plan: Plan) -> Text {
 
 pub fn render_preparation(prepared: Preparation) -> Text {
   ttl_lines =
-    prepared.lowered.map(ttl => "{ttl.alias}: from {duration(ttl.from)} to {duration(ttl.to)}")
+    prepared.lowered_ttls.map(ttl => "{ttl.alias}: from {duration(ttl.from)} to {duration(ttl.to)}")
   left_lines = prepared.left.map(((service, obstacle)) => "{service}: {obstacle.reason}")
   sections = [
     section("TTLs to lower beforehand", ttl_lines),
