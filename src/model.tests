@@ -8,30 +8,35 @@ import ./preparation
 import ./report
 import ./targets
 
-// An alias only points to the names below it, so there are no loops.
+// The first three are aliases. Each only points to the names after it, so there are no loops.
 type Name = top | middle | low | old_db | new_db | metrics | archive | stranger
-type Seconds = Int where 0 <= it <= 6
-type Pick = Int where 0 <= it <= 12
 
-data AliasDraft {
-  before: Pick,
-  after: Pick,
-  also_after: Pick?,
+const max_seconds = 6
+type Seconds = Int where 0 <= it <= max_seconds
+
+// Moments, in seconds from when the aliases change.
+const today = -1
+const all_expired = max_seconds + 1
+const long_after = 1000
+
+data Alias {
+  before: List<Name>,
+  after: List<Name>,
   ttl: Seconds,
-  lowest: Seconds?,
+  lowest_ttl: Seconds?,
   is_floating: Bool,
 }
 
-fn AliasDraft.lowest_ttl(self) -> Seconds? { min(try @lowest, @ttl) }
+fn Alias.is_changed(self) -> Bool { @before != @after }
 
-data StringDraft { is_writer: Bool, first: Name, second: Name?, host_option: Name?, quirk: Pick }
+type Quirk = plain | wants_standby | uses_socket
+data Connection { is_writer: Bool, in_url: List<Name>, host_option: Name?, quirk: Quirk }
 
-fn StringDraft.wants_standby(self) -> Bool { @quirk == 5 }
-fn StringDraft.uses_socket(self) -> Bool { @quirk == 6 }
+data Service {
+  strings: List<Connection>,
 
-data ServiceDraft {
-  strings: [StringDraft?; 2],
-  needs: [Bool; 3],
+  // The positions of the services that it depends on, which come before it.
+  needs: List<Int>,
   restart: Seconds,
   reconnects: Bool,
 
@@ -39,65 +44,164 @@ data ServiceDraft {
   cache: Seconds?,
 }
 
-data World {
+data World { promotion: Seconds, aliases: Map<Name, Alias>, services: List<Service> }
+
+// What a test's parameter is generated as. A Roll makes a choice whose cases have unequal odds.
+type Roll = Int where 0 <= it <= 12
+
+data Draw {
   promotion: Seconds,
-  aliases: [AliasDraft; 3],
-  services: [ServiceDraft; 4],
+  aliases: [AliasDraw; 3],
+  services: [ServiceDraw; 4],
 
   // If this is an alias, it usually moves between the other databases, and not the primaries.
   bystander: Name,
 }
 
-// The primaries come up more often than the other names, or few connections would be ready.
-fn picked(alias: Int, pick: Pick, usual: Name) -> Name { Name.all.get(alias + 1 + pick) else usual }
+data AliasDraw {
+  before: Roll,
+  after: Roll,
+  also_after: Roll?,
+  ttl: Seconds,
+  lowest_ttl: Seconds?,
+  is_floating: Bool,
+}
 
-fn World.answers(self, name: Name, is_after: Bool) -> List<Name> {
-  draft = @aliases.get(Int(name)) else return []
-  (from, to) = if name == @bystander {
-    (Name.metrics, Name.archive)
-  } else {
-    (Name.old_db, Name.new_db)
+data ServiceDraw {
+  strings: [ConnectionDraw?; 2],
+  needs: [Bool; 3],
+  restart: Seconds,
+  reconnects: Bool,
+  cache: Seconds?,
+  nudge: Roll,
+}
+
+data ConnectionDraw { is_writer: Bool, first: Name, second: Name?, host_option: Name?, quirk: Roll }
+
+// A low roll picks one of the names after the alias. The others give its usual answer, or few
+// connections would be ready.
+fn answer_for(alias: Name, roll: Roll, usual: Name) -> Name {
+  Name.all[Int(alias) + 1..].get(roll) else usual
+}
+
+// Generated numbers lean toward the ends of their range, so the rare cases are in the middle.
+table quirk_for(roll: Roll) -> Quirk {
+  5    => :wants_standby
+  6    => :uses_socket
+  else => :plain
+}
+
+// How far a service is changed so that --prepare can move it. Each step includes those before it.
+type Nudge = untouched | dials_old_primary | reconnects | has_one_string
+
+table nudge_for(roll: Roll) -> Nudge {
+  0..=1 => :untouched
+  2..=3 => :dials_old_primary
+  4..=8 => :reconnects
+  else  => :has_one_string
+}
+
+fn Nudge.includes(self, step: Nudge) -> Bool { Int(self) >= Int(step) }
+
+fn AliasDraw.alias(self, name: Name, is_bystander: Bool) -> Alias {
+  (from, to) = if is_bystander { (Name.metrics, Name.archive) } else { (Name.old_db, Name.new_db) }
+  var after: List<Name> = [answer_for(name, @after, to)]
+  if @also_after is some(roll) { after.push_unique(answer_for(name, roll, to)) }
+  Alias {
+    before: [answer_for(name, @before, from)],
+    after,
+    ttl: @ttl,
+    lowest_ttl: @lowest_ttl.map(lowest => min(lowest, @ttl)),
+    is_floating: @is_floating,
+  }
+}
+
+fn ConnectionDraw.connection(self) -> Connection {
+  Connection {
+    is_writer: @is_writer,
+    in_url: [some(@first), @second].filter_map(name => name),
+    host_option: @host_option,
+    quirk: quirk_for(@quirk),
+  }
+}
+
+fn ServiceDraw.service(self, position: Int) -> Service {
+  Service {
+    strings: @strings.filter_map(string => string?.connection()),
+    needs: List.filled_by(position, at => at).filter(earlier => @needs[earlier]),
+    restart: @restart,
+    reconnects: @reconnects,
+    cache: @cache,
+  }
+}
+
+fn Draw.world(self) -> World {
+  var aliases = Map<Name, Alias>()
+  for at, drawn in @aliases {
+    name = Name.all[at]
+    aliases[name] = drawn.alias(name, is_bystander: name == @bystander)
   }
 
-  if not is_after { return [picked(Int(name), draft.before, from)] }
-  var names: List<Name> = [picked(Int(name), draft.after, to)]
-  if draft.also_after is some(pick) { names.push_unique(picked(Int(name), pick, to)) }
-  names
+  services = List.filled_by(@services.size, at => @services[at].service(at))
+  World { promotion: @promotion, aliases, services }
+}
+
+// Few random aliases leave a route that goes on to change, so here the top one leaves the middle
+// one for the database that both led to.
+fn Draw.with_abandoned_route(self) -> World {
+  var world = @world()
+  world.aliases[:top].before = [:middle]
+  world.aliases[:top].after = [:metrics]
+  world.aliases[:middle].before = [:metrics]
+  world
+}
+
+// Few random services can be moved, so here most reconnect, and begin with the old primary's name.
+fn Draw.with_direct_strings(self) -> World {
+  var world = @world()
+  for at, drawn in @services {
+    nudge = nudge_for(drawn.nudge)
+    edit service = world.services[at]
+    if nudge.includes(:dials_old_primary) and not service.strings.is_empty() {
+      service.strings[0] = service.strings[0].with_only(:old_db)
+    }
+
+    if nudge.includes(:reconnects) { service.reconnects = true }
+    if nudge.includes(:has_one_string) { service.strings.truncate(1) }
+  }
+
+  world
 }
 
 // Every machine that a lookup may give, this long after the aliases changed. The answer for a
 // name may have been given `cached` seconds earlier.
 fn World.lookup(self, name: Name, elapsed: Int, cached: Int = 0) -> Set<Name> {
-  draft = @aliases.get(Int(name)) else return Set.of([name])
-  given_at = if draft.is_floating { elapsed } else { elapsed - cached }
+  alias = @aliases.get(name) else return Set.of([name])
+  given_at = if alias.is_floating { elapsed } else { elapsed - cached }
   var answers = List<Name>()
-  if given_at >= 0 { answers += @answers(name, true) }
-  if given_at < draft.ttl { answers += @answers(name, false) }
+  if given_at >= 0 { answers += alias.after }
+  if given_at < alias.ttl { answers += alias.before }
   Set.of(answers.flat_map(answer => @lookup(answer, elapsed, cached).keys()))
 }
-
-const long_after = 1000
 
 fn World.ends(self, names: [Name], elapsed: Int) -> Set<Name> {
   Set.of(names.flat_map(name => @lookup(name, elapsed).keys()))
 }
 
-fn StringDraft.in_url(self) -> List<Name> { [some(@first), @second].filter_map(name => name) }
-
-fn StringDraft.dialed(self) -> List<Name> {
-  if @host_option is some(name) { [name] } else { @in_url() }
+fn Connection.dialed(self) -> List<Name> {
+  if @host_option is some(name) { [name] } else { @in_url }
 }
 
-fn StringDraft.named(self) -> List<Name> { @in_url() + @dialed() }
+fn Connection.named(self) -> List<Name> { @in_url + @dialed() }
 
-fn World.is_elsewhere(self, string: StringDraft) -> Bool {
-  not string.uses_socket() and [-1, long_after].all(elapsed => {
+fn World.is_elsewhere(self, string: Connection) -> Bool {
+  string.quirk != :uses_socket and [today, long_after].all(elapsed => {
     @ends(string.named(), elapsed).all(machine => machine is :metrics | :archive)
   })
 }
 
-fn World.works(self, string: StringDraft, elapsed: Int) -> Bool {
-  if string.wants_standby() or string.uses_socket() { return false }
+fn World.works(self, string: Connection, elapsed: Int) -> Bool {
+  if string.quirk != :plain { return false }
   if string.is_writer {
     return @ends(string.named(), elapsed) == Set.of([Name.new_db])
   }
@@ -110,32 +214,24 @@ fn World.works(self, string: StringDraft, elapsed: Int) -> Bool {
   @ends(string.dialed(), elapsed).has(:new_db)
 }
 
-fn ServiceDraft.used(self) -> List<StringDraft> { @strings.filter_map(string => string) }
-
-fn World.needs(self, service: Int) -> List<Int> {
-  range_of(service).filter(earlier => @services[service].needs[earlier])
-}
-
-fn range_of(size: Int) -> List<Int> { List.filled_by(size, at => at) }
-
 fn World.spelling(self, name: Name) -> Text {
-  if @aliases.get(Int(name))?.is_floating == true { "10.0.0.{Int(name)}" } else { "{name}" }
+  if @aliases.get(name)?.is_floating == true { "10.0.0.{Int(name)}" } else { "{name}" }
 }
 
 fn World.quoted(self, names: [Name]) -> Text { json.encode(names.map(name => @spelling(name))) }
 
 // The password goes before the @, unless `option` names an option for it.
-fn StringDraft.json(self, world: World, password: Str, option: Str?) -> Text {
+fn Connection.json(self, world: World, password: Str, option: Str?) -> Text {
   user = if option is none { "app:{password}@" } else { "" }
-  hosts = @in_url().map(name => "{world.spelling(name)}:5432")
+  hosts = @in_url.map(name => "{world.spelling(name)}:5432")
   var url = "postgres://{user}{hosts.join(",")}/shop"
   var options = List<Text>()
   if option is some(name) { options.push("{name}={password}") }
 
   // One port then serves the option's host, however many the URL has.
   if @host_option is some(name) { options.push("host={world.spelling(name)}&port=5432") }
-  if @wants_standby() { options.push("target_session_attrs=standby") }
-  if @uses_socket() { options.push("localSocket=/run/db") }
+  if @quirk == :wants_standby { options.push("target_session_attrs=standby") }
+  if @quirk == :uses_socket { options.push("localSocket=/run/db") }
   if not options.is_empty() { url += "?{options.join("&")}" }
   role = if @is_writer { "writer" } else { "reader" }
   "\{\"location\": \"env\", \"role\": \"{role}\", \"url\": {json.quote(url)}}"
@@ -143,25 +239,24 @@ fn StringDraft.json(self, world: World, password: Str, option: Str?) -> Text {
 
 // The services are listed with their dependencies last, so that they have to be sorted.
 fn World.json(self, password: Str, option: Str? = none) -> Text {
-  aliases = range_of(3).map(at => {
-    name = Name.all[at]
-    """
-      \{"name": "{@spelling(name)}", "ttl_seconds": {@aliases[at].ttl},
-       "lowest_ttl_seconds": {json.encode(@aliases[at].lowest_ttl())},
-       "before": {@quoted(@answers(name, false))}, "after": {@quoted(@answers(name, true))}}
-      """
-  })
+  aliases = @aliases.map((name, alias) => """
+    \{"name": "{@spelling(name)}", "ttl_seconds": {alias.ttl},
+     "lowest_ttl_seconds": {json.encode(alias.lowest_ttl)},
+     "before": {@quoted(alias.before)}, "after": {@quoted(alias.after)}}
+    """)
 
-  services = range_of(4).reversed().map(at => {
-    draft = @services[at]
-    cache = if draft.cache is some(seconds) { "{seconds}" } else { `"forever"` }
-    """
-      \{"name": "s{at}", "depends_on": {json.encode(@needs(at).map(needed => "s{needed}"))},
-       "restart_seconds": {draft.restart}, "reconnects": {draft.reconnects},
-       "dns_cache_seconds": {cache},
-       "connections": [{draft.used().map(string => string.json(self, password, option)).join(",")}]}
+  services = List
+    .filled_by(@services.size, at => {
+      service = @services[at]
+      cache = if service.cache is some(seconds) { "{seconds}" } else { `"forever"` }
       """
-  })
+        \{"name": "s{at}", "depends_on": {json.encode(service.needs.map(needed => "s{needed}"))},
+         "restart_seconds": {service.restart}, "reconnects": {service.reconnects},
+         "dns_cache_seconds": {cache},
+         "connections": [{service.strings.map(string => string.json(self, password, option)).join(",")}]}
+        """
+    })
+    .reversed()
 
   """
     \{"old_primary": "old_db:5432", "new_primary": "new_db:5432",
@@ -176,11 +271,12 @@ fn World.report(self, password: Str, option: Str? = none) -> Text {
   report.render(plan.make(inventory.parse(@json(password, option))))
 }
 
-test "edits are required for just the strings that don't work in the end" (world: World) {
+test "edits are required for just the strings that don't work in the end" (draw: Draw) {
+  world = draw.world()
   predicted = world.plan()
-  for at, draft in world.services {
+  for at, service in world.services {
     outcome = predicted.outcomes["s{at}"]
-    for index, string in draft.used() {
+    for index, string in service.strings {
       finding = outcome.findings[index]
       expect (finding.verdict == :unaffected) == world.is_elsewhere(string)
       expect finding.faults.is_empty()
@@ -193,13 +289,14 @@ test "edits are required for just the strings that don't work in the end" (world
 }
 
 // Only the old primary closes its connections, so one that's made to any other server may last.
-test "a ready service can't be left on a server that its string no longer leads to" (world: World) {
+test "a ready service can't be left on a server that its string no longer leads to" (draw: Draw) {
+  world = draw.world()
   predicted = world.plan()
-  for at, draft in world.services {
-    for index, string in draft.used() {
+  for at, service in world.services {
+    for index, string in service.strings {
       if predicted.outcomes["s{at}"].findings[index].verdict != :ready { continue }
       in_the_end = world.ends(string.named(), long_after)
-      for elapsed in -1..8 {
+      for elapsed in today..=all_expired {
         for machine in world.ends(string.named(), elapsed) {
           expect machine is :old_db | :new_db or in_the_end.has(machine)
         }
@@ -213,17 +310,16 @@ fn World.edited(self, socket_replacement: Name) -> World { @edited_as(@plan(), s
 
 fn World.edited_as(self, predicted: Plan, socket_replacement: Name) -> World {
   var world = copy self
-  for at in 0..4 {
-    var findings = predicted.outcomes["s{at}"].findings.reversed()
-    for edit slot in world.services[at].strings {
-      edit string = slot else continue
-      for fault in (findings.pop() else panic("each string has one")).faults {
+  for at, service in @services {
+    for index in 0..service.strings.size {
+      edit string = world.services[at].strings[index]
+      for fault in predicted.outcomes["s{at}"].findings[index].faults {
         string = match fault {
-          :refuses_primary => StringDraft { ..string, quirk: 0 }
+          :refuses_primary => Connection { ..string, quirk: :plain }
           :unknown_beside_other => string.with_only(
             string.named().first_where(name => @is_elsewhere(string.with_only(name))) else :metrics
           )
-          :unparsed(_) => StringDraft { ..string.with_only(socket_replacement), quirk: 0 }
+          :unparsed(_) => Connection { ..string.with_only(socket_replacement), quirk: :plain }
           :wrong_hosts(wrong) => string.with_only(
             Name.all.first_where(name => @spelling(name) == wrong.replacement.host.name)
               else panic("it's one of the names")
@@ -236,32 +332,39 @@ fn World.edited_as(self, predicted: Plan, socket_replacement: Name) -> World {
   world
 }
 
-fn StringDraft.with_only(self, first: Name) -> StringDraft {
-  StringDraft { ..self, first, second: none, host_option: none }
+fn Connection.with_only(self, name: Name) -> Connection {
+  Connection { ..self, in_url: [name], host_option: none }
+}
+
+// What a lookup may give at any second, from today until every old answer has expired.
+fn World.ever_given(self, name: Name) -> List<Set<Name>> {
+  var given = List<Set<Name>>()
+  for elapsed in today..=all_expired { given.push(@lookup(name, elapsed)) }
+  given
 }
 
 fn World.expect_no_old_answers(self, predicted: Plan, socket_replacement: Name) {
-  for at, draft in @edited_as(predicted, socket_replacement).services {
+  for at, service in @edited_as(predicted, socket_replacement).services {
     outcome = predicted.outcomes["s{at}"]
-    for string in draft.used() {
+    for string in service.strings {
       for name in string.named() {
         in_the_end = @lookup(name, long_after)
-        if range_of(8).all(second => @lookup(name, second - 1) == in_the_end) { continue }
+        if @ever_given(name).all(machines => machines == in_the_end) { continue }
 
         var cached = 0
         if outcome.restart_at is none {
           // It never looks another database's name up again, and stays where it was.
-          if draft.cache is none and @changing([name]).any(alias => not alias.is_floating) {
+          if service.cache is none and @changing([name]).any(alias => not alias.is_floating) {
             expect @is_elsewhere(string)
             continue
           }
 
-          expect draft.reconnects or @is_elsewhere(string)
-          cached = draft.cache else 0
+          expect service.reconnects or @is_elsewhere(string)
+          cached = service.cache else 0
         }
 
         elapsed = (outcome.restart_at else outcome.back_at) - @promotion
-        for later in 0..8 { expect @lookup(name, elapsed + later, cached) == in_the_end }
+        for later in 0..=all_expired { expect @lookup(name, elapsed + later, cached) == in_the_end }
       }
     }
   }
@@ -269,21 +372,22 @@ fn World.expect_no_old_answers(self, predicted: Plan, socket_replacement: Name) 
 
 // Many more services get by without a restart once the edits are made, so that's tried too.
 test "no service is given an old answer once it has restarted or is said to be back" (
-  world: World,
+  draw: Draw,
   socket_replacement: Name,
 ) {
+  world = draw.world()
   for tried in [world, world.edited(:new_db)] {
     tried.expect_no_old_answers(tried.plan(), socket_replacement)
   }
 }
 
 // The aliases that change, among those that the names lead through after the switch.
-fn World.changing(self, names: [Name]) -> List<AliasDraft> {
-  var found = List<AliasDraft>()
+fn World.changing(self, names: [Name]) -> List<Alias> {
+  var found = List<Alias>()
   for name in names {
-    alias = @aliases.get(Int(name)) else continue
-    if @answers(name, false) != @answers(name, true) { found.push(alias) }
-    found += @changing(@answers(name, true))
+    alias = @aliases.get(name) else continue
+    if alias.is_changed() { found.push(alias) }
+    found += @changing(alias.after)
   }
 
   found
@@ -291,12 +395,12 @@ fn World.changing(self, names: [Name]) -> List<AliasDraft> {
 
 // Every machine that a mix of old and new answers may give, whatever their TTLs.
 fn World.mixed_lookup(self, name: Name) -> List<Name> {
-  answers = @answers(name, false) + @answers(name, true)
-  if answers.is_empty() { [name] } else { answers.flat_map(answer => @mixed_lookup(answer)) }
+  alias = @aliases.get(name) else return [name]
+  (alias.before + alias.after).flat_map(answer => @mixed_lookup(answer))
 }
 
 // The new primary is only a fair place to be left for a string that's meant to follow the switch.
-fn World.strays(self, string: StringDraft) -> Bool {
+fn World.strays(self, string: Connection) -> Bool {
   string.named().any(name => @mixed_lookup(name).any(machine => {
     is_fair = machine == :old_db or (machine == :new_db and not @is_elsewhere(string))
     not is_fair and not @lookup(name, long_after).has(machine)
@@ -304,25 +408,25 @@ fn World.strays(self, string: StringDraft) -> Bool {
 }
 
 // The switch closes no connection to the standby or to another database.
-fn World.stays_connected(self, string: StringDraft) -> Bool {
+fn World.stays_connected(self, string: Connection) -> Bool {
   @changing(string.named()).is_empty()
-    and @ends(string.named(), -1).all(machine => machine is :new_db | :metrics | :archive)
+    and @ends(string.named(), today).all(machine => machine is :new_db | :metrics | :archive)
 }
 
-fn World.must_restart(self, service: ServiceDraft, string: StringDraft) -> Bool {
+fn World.must_restart(self, service: Service, string: Connection) -> Bool {
   @strays(string)
     or not (service.reconnects or @stays_connected(string))
     or (service.cache is none and @changing(string.named()).any(alias => not alias.is_floating))
 }
 
 // When a service that isn't restarted has all its connections back.
-fn World.reconnected_at(self, service: ServiceDraft) -> Int {
-  is_interrupted = service.used().any(string => {
+fn World.reconnected_at(self, service: Service) -> Int {
+  is_interrupted = service.strings.any(string => {
     not @is_elsewhere(string) and (string.is_writer or not @stays_connected(string))
   })
 
   var latest: Int = if is_interrupted { @promotion } else { 0 }
-  for alias in @changing(service.used().flat_map(string => string.named())) {
+  for alias in @changing(service.strings.flat_map(string => string.named())) {
     expires_at = @promotion + alias.ttl
     if is_interrupted or alias.is_floating { latest = max(latest, expires_at) }
     if not alias.is_floating and service.cache is some(cached) {
@@ -335,37 +439,40 @@ fn World.reconnected_at(self, service: ServiceDraft) -> Int {
 
 fn World.expect_no_needless_delay(self) {
   predicted = @plan()
-  for at, draft in @services {
+  for at, service in @services {
     outcome = predicted.outcomes["s{at}"]
-    for index, string in draft.used() {
+    for index, string in service.strings {
       if not @works(string, long_after) { continue }
       expect outcome.findings[index].verdict
-        == if @must_restart(draft, string) { :needs_restart } else { :ready }
+        == if @must_restart(service, string) { :needs_restart } else { :ready }
     }
 
     if outcome.restart_at is none {
-      needed_at = @needs(at).map(needed => predicted.outcomes["s{needed}"].back_at).max() else 0
-      expect outcome.back_at == max(@reconnected_at(draft), needed_at)
+      needed_at =
+        @services[at].needs.map(needed => predicted.outcomes["s{needed}"].back_at).max() else 0
+      expect outcome.back_at == max(@reconnected_at(service), needed_at)
     }
   }
 }
 
-test "a service restarts or waits just as much as the rules ask" (world: World) {
+test "a service restarts or waits just as much as the rules ask" (draw: Draw) {
+  world = draw.world()
   world.expect_no_needless_delay()
   world.edited(:new_db).expect_no_needless_delay()
 }
 
 fn World.depends(self, service: Int, other: Int) -> Bool {
-  @needs(service).any(needed => needed == other or @depends(needed, other))
+  @services[service].needs.any(needed => needed == other or @depends(needed, other))
 }
 
-test "a service restarts after all that it depends on, directly or not" (world: World) {
+test "a service restarts after all that it depends on, directly or not" (draw: Draw) {
+  world = draw.world()
   predicted = world.plan()
   order = predicted.restarts.map(restart => copy restart.service)
-  for at in 0..4 {
+  for at in 0..world.services.size {
     outcome = predicted.outcomes["s{at}"]
     expect order.has("s{at}") == (outcome.verdict is :needs_restart | :unknown | :stays_behind)
-    for other in 0..4 {
+    for other in 0..world.services.size {
       if not world.depends(at, other) { continue }
       needed = predicted.outcomes["s{other}"]
       expect outcome.back_at >= needed.back_at
@@ -376,7 +483,8 @@ test "a service restarts after all that it depends on, directly or not" (world: 
 }
 
 // No time in a World reaches a minute, so each is printed in seconds.
-test "the printed list is numbered, and in order of time" (world: World) {
+test "the printed list is numbered, and in order of time" (draw: Draw) {
+  world = draw.world()
   restarts = world.plan().restarts
   expect restarts.map(restart => restart.at).is_sorted()
   var lines = if restarts.is_empty() { "  none\n" } else { "" }
@@ -392,51 +500,43 @@ fn World.warned(self, warning: Str) -> List<List<Bool>> {
 
   // Each string's lines begin with its service's name.
   printed = "\n{rest.cut_text("\n\n").0}".split_text("\n  s").list()
-  range_of(4).map(at => {
+  List.filled_by(@services.size, at => {
     printed.filter(block => block.starts_with("{at}, ")).map(block => block.contains(warning))
   })
 }
 
-test "a string is warned about just if it will be left with a way to the old primary" (
-  world: World,
-) {
+test "a string is warned about just if it will be left with a way to the old primary" (draw: Draw) {
+  world = draw.world()
   warned = world.warned("It may read stale data")
-  for at, draft in world.edited(:new_db).services {
+  for at, service in world.edited(:new_db).services {
     expect warned[at]
-      == draft.used().map(string => world.ends(string.named(), long_after).has(:old_db))
+      == service.strings.map(string => world.ends(string.named(), long_after).has(:old_db))
   }
 }
 
-// Few random aliases leave a route that goes on to change, so here the top one leaves the middle
-// one for the database that both led to.
-fn World.with_abandoned_route(self) -> World {
-  var world = copy self
-  world.aliases[0] = AliasDraft { ..@aliases[0], before: 0, after: 4, also_after: none }
-  world.aliases[1].before = 3
-  world
-}
-
 test "one that needs no edit is warned about just if it can be left on a running server" (
-  drawn: World,
+  draw: Draw,
 ) {
-  for world in [drawn, drawn.with_abandoned_route()] {
+  for world in [draw.world(), draw.with_abandoned_route()] {
     warned = world.warned("It may stay connected to a server that isn't stopped.")
-    for at, draft in world.services {
-      expect warned[at] == draft.used().map(string => {
+    for at, service in world.services {
+      expect warned[at] == service.strings.map(string => {
         (world.is_elsewhere(string) or world.works(string, long_after)) and world.strays(string)
       })
     }
   }
 }
 
-test "making the edits leaves none to make" (world: World) {
+test "making the edits leaves none to make" (draw: Draw) {
+  world = draw.world()
   expect not world.edited(:new_db).plan().needs_edits()
 }
 
 test "the report says nothing of a password, but whether it can be parsed" (
-  world: World,
+  draw: Draw,
   pieces: List<Piece>,
 ) {
+  world = draw.world()
   printed = world.report(password_of(pieces))
   must_be_escaped = pieces.any(piece => {
     piece is :at | :slash | :question | :hash | :percent | :open | :close | :newline | :wide_at
@@ -445,7 +545,8 @@ test "the report says nothing of a password, but whether it can be parsed" (
   expect printed == world.report(if must_be_escaped { "#" } else { "plain" })
 }
 
-test "nor does it say more of a password in an option" (world: World, pieces: List<Piece>) {
+test "nor does it say more of a password in an option" (draw: Draw, pieces: List<Piece>) {
+  world = draw.world()
   option = each("password", "sslPassword")
   printed = world.report(password_of(pieces), option)
   expect not printed.contains("hunter")
@@ -458,7 +559,8 @@ test "nor does it say more of a password in an option" (world: World, pieces: Li
   }
 }
 
-test "an escaped password makes no difference, wherever it is" (world: World, password: Text) {
+test "an escaped password makes no difference, wherever it is" (draw: Draw, password: Text) {
+  world = draw.world()
   expected = world.report("plain")
   expect world.report(password.percent_encode()) == expected
   expect world.report(password.percent_encode(), "password") == expected
@@ -474,26 +576,24 @@ data Prepared {
   longest_old_ttl: Int = 0,
 }
 
-fn World.needs_edit(self, string: StringDraft) -> Bool {
+fn World.needs_edit(self, string: Connection) -> Bool {
   not @is_elsewhere(string) and not @works(string, long_after)
 }
 
-fn World.can_edit_beforehand(self, string: StringDraft) -> Bool {
-  machines = @ends(string.named(), -1).union(@ends(string.named(), long_after))
-  not string.uses_socket()
-    and not string.wants_standby()
+fn World.can_edit_beforehand(self, string: Connection) -> Bool {
+  machines = @ends(string.named(), today).union(@ends(string.named(), long_after))
+  string.quirk == :plain
     and machines.all(machine => machine is :old_db | :new_db)
-    and @ends(string.dialed(), -1).has(:old_db)
+    and @ends(string.dialed(), today).has(:old_db)
 }
 
 fn World.is_suitable(self, name: Name) -> Bool {
-  @lookup(name, -1).keys() == [:old_db] and @lookup(name, long_after).keys() == [:new_db]
+  @lookup(name, today).keys() == [:old_db] and @lookup(name, long_after).keys() == [:new_db]
 }
 
 fn World.moved(self, service: Int, alias: Name) -> World {
   var world = copy self
-  for edit slot in world.services[service].strings {
-    edit string = slot else continue
+  for edit string in world.services[service].strings {
     if @needs_edit(string) { string = string.with_only(alias) }
   }
 
@@ -508,21 +608,19 @@ fn World.table_order(self) -> List<Int> {
 }
 
 fn Prepared.lower_ttls(edit self) {
-  for at in 0..3 {
-    name = Name.all[at]
-    ttl = @world.aliases[at].ttl
-    lowest = @world.aliases[at].lowest_ttl() else continue
-    if lowest == ttl or @world.answers(name, false) == @world.answers(name, true) { continue }
-    @ttl_lines.push("{@world.spelling(name)}: from {ttl}s to {lowest}s")
-    @longest_old_ttl = max(@longest_old_ttl, ttl)
-    @world.aliases[at].ttl = lowest
+  for name, alias in copy @world.aliases {
+    lowest = alias.lowest_ttl else continue
+    if lowest == alias.ttl or not alias.is_changed() { continue }
+    @ttl_lines.push("{@world.spelling(name)}: from {alias.ttl}s to {lowest}s")
+    @longest_old_ttl = max(@longest_old_ttl, alias.ttl)
+    @world.aliases[name].ttl = lowest
   }
 }
 
 // Returns the reason if the service's edits are left.
 fn Prepared.move_edits(edit self, at: Int) -> Text? {
   world = copy @world
-  strings = world.services[at].used().filter(string => world.needs_edit(string))
+  strings = world.services[at].strings.filter(string => world.needs_edit(string))
   if strings.is_empty() { return none }
   if not strings.all(string => world.can_edit_beforehand(string)) {
     return "one of its edits can't be made beforehand"
@@ -562,7 +660,7 @@ fn World.prepared(self) -> Prepared {
 }
 
 fn Prepared.start_of(self, service: Int) -> Int {
-  @world.needs(service).map(needed => @end_of(needed)).max() else 0
+  @world.services[service].needs.map(needed => @end_of(needed)).max() else 0
 }
 
 fn Prepared.end_of(self, service: Int) -> Int {
@@ -572,7 +670,8 @@ fn Prepared.end_of(self, service: Int) -> Int {
 fn Prepared.restart_lines(self) -> List<Text> {
   var lines = List<Text>()
   for at in @restarted.sorted_by(service => @start_of(service)) {
-    awaited = @world.needs(at).filter(needed => @end_of(needed) > 0).map(needed => "s{needed}")
+    awaited =
+      @world.services[at].needs.filter(needed => @end_of(needed) > 0).map(needed => "s{needed}")
     after = if awaited.is_empty() { "" } else { ", after {awaited.join(", ")}" }
     lines.push("{lines.size + 1}. s{at} at {@start_of(at)}s{after}, with its edits")
   }
@@ -600,33 +699,20 @@ fn Prepared.report(self) -> Text {
     + "{closing}\n\n{@world.report("plain")}"
 }
 
-// Few random services can be moved, so here most reconnect, and begin with the old primary's name.
-fn World.with_direct_strings(self) -> World {
-  var world = copy self
-  for edit service in world.services {
-    service.reconnects = service.reconnects or service.restart > 1
-    edit first = service.strings[0] else continue
-    if first.quirk > 1 { first = first.with_only(:old_db) }
-    if first.quirk > 8 { service.strings[1] = none }
-  }
-
-  world
-}
-
 fn World.preparation(self, password: Str = "plain") -> preparation.Preparation {
   preparation.make(inventory.parse(@json(password)))
 }
 
-test "the prepared report is the model's, and has the usual exit code" (drawn: World) {
-  for world in [drawn, drawn.with_direct_strings()] {
+test "the prepared report is the model's, and has the usual exit code" (draw: Draw) {
+  for world in [draw.world(), draw.with_direct_strings()] {
     prepared = world.preparation("hunter2")
     expect report.render_preparation(prepared) == world.prepared().report()
     expect prepared.needs_edits == world.plan().needs_edits()
   }
 }
 
-test "no service's interruption is longer for being prepared" (drawn: World) {
-  for world in [drawn, drawn.with_direct_strings()] {
+test "no service's interruption is longer for being prepared" (draw: Draw) {
+  for world in [draw.world(), draw.with_direct_strings()] {
     unprepared = world.plan()
     for name, outcome in world.preparation().at_switch.outcomes {
       expect outcome.back_at <= unprepared.outcomes[name].back_at
@@ -645,20 +731,23 @@ fn all_output(gathered: inventory.Inventory) -> (Text, Text, Bool) {
   (report.render(plan.make(gathered)), report.render_preparation(prepared), prepared.needs_edits)
 }
 
-test "an ignored option makes no difference, whatever its value" (world: World, value: Text) {
+test "an ignored option makes no difference, whatever its value" (draw: Draw, value: Text) {
+  world = draw.world()
   source = world.json(value.percent_encode(), "Max_Age")
   expect all_output(ignoring(["mAX_aGE", each("unused", "hostname")], source))
     == all_output(inventory.parse(world.json("plain")))
 }
 
-test "nor does ignoring options that no string has" (world: World) {
+test "nor does ignoring options that no string has" (draw: Draw) {
+  world = draw.world()
   source = world.json("plain", each("password", "max_age"))
   names: List<Text> = ["max", "max_ages", "hos", "ports", "target_session"]
   expect all_output(ignoring(names, source)) == all_output(inventory.parse(source))
 }
 
 // Apart from the password, each of a World's options chooses the server.
-test "no list that's accepted changes the report on such options" (world: World) {
+test "no list that's accepted changes the report on such options" (draw: Draw) {
+  world = draw.world()
   name = each("host", "port", "target_session_attrs", "localSocket", "password")
   source = world.json("plain", "password")
   gathered = ignoring([name], source) catch _ {
@@ -680,10 +769,10 @@ fn hosts_to_use(printed: Str) -> List<Text> {
 
 // A driver may treat a name specially, so each name that an edit can give takes a turn as
 // localhost.
-test "a host that an edit names can be used in that kind of string" (drawn: World) {
+test "a host that an edit names can be used in that kind of string" (draw: Draw) {
   scheme = each("postgres", "mysql", "jdbc:mariadb")
   local = each(Name.new_db, Name.top)
-  source = drawn.with_direct_strings()
+  source = draw.with_direct_strings()
     .json("plain")
     .replace("postgres://", "{scheme}://")
     .replace("\"{local}", "\"localhost")
