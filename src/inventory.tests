@@ -67,6 +67,10 @@ test "an alias's lowest TTL can't exceed its TTL, even if it doesn't change" {
     == "aliases[{at}]: lowest_ttl_seconds can't exceed ttl_seconds"
 }
 
+test "an alias's lowest TTL may be null" {
+  expect complaint(`"ttl_seconds": 5`, `"ttl_seconds": 5, "lowest_ttl_seconds": null`) == "accepted"
+}
+
 test "the standby's name can't pass to another machine" {
   expect complaint(
     `"name": "legacy", "before": ["db"]`,

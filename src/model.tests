@@ -1,6 +1,6 @@
 // Compares whole inventories, from JSON to the plan, with a slow model of the switch. The model
 // tries every lookup at every second, and calls none of the program's code.
-import json
+import ./drafts { AliasDraft, ConnectionDraft, InventoryDraft }
 import ./helpers { Piece, password_of }
 import ./inventory
 import ./plan { Plan }
@@ -218,57 +218,86 @@ fn World.spelling(self, name: Name) -> Text {
   if @aliases.get(name)?.is_floating == true { "10.0.0.{Int(name)}" } else { "{name}" }
 }
 
-fn World.quoted(self, names: [Name]) -> Text { json.encode(names.map(name => @spelling(name))) }
+// How a World is written as an inventory. Apart from the scheme and localhost, none of this should
+// change its report.
+data Wording {
+  scheme: Text = "postgres",
+  password: Text = "plain",
 
-// The password goes before the @, unless `option` names an option for it.
-fn Connection.json(self, world: World, password: Str, option: Str?) -> Text {
-  user = if option is none { "app:{password}@" } else { "" }
-  hosts = @in_url.map(name => "{world.spelling(name)}:5432")
-  var url = "postgres://{user}{hosts.join(",")}/shop"
+  // The option that has the password. If it's none, that goes before the @.
+  password_option: Text? = none,
+  ignored_options: List<Text>? = none,
+
+  // A name that's listed as localhost. The strings keep the usual name, or MySQL's wouldn't be
+  // parsed.
+  localhost: Name? = none,
+}
+
+fn Wording.listed_name(self, world: World, name: Name) -> Text {
+  if name == @localhost { "localhost" } else { world.spelling(name) }
+}
+
+fn Wording.connection(self, world: World, string: Connection) -> ConnectionDraft {
+  user = if @password_option is none { "app:{@password}@" } else { "" }
+  hosts = string.in_url.map(name => "{world.spelling(name)}:5432")
   var options = List<Text>()
-  if option is some(name) { options.push("{name}={password}") }
+  if @password_option is some(name) { options.push("{name}={@password}") }
 
   // One port then serves the option's host, however many the URL has.
-  if @host_option is some(name) { options.push("host={world.spelling(name)}&port=5432") }
-  if @quirk == :wants_standby { options.push("target_session_attrs=standby") }
-  if @quirk == :uses_socket { options.push("localSocket=/run/db") }
-  if not options.is_empty() { url += "?{options.join("&")}" }
-  role = if @is_writer { "writer" } else { "reader" }
-  "\{\"location\": \"env\", \"role\": \"{role}\", \"url\": {json.quote(url)}}"
+  if string.host_option is some(name) { options.push("host={world.spelling(name)}&port=5432") }
+  match string.quirk {
+    :plain => {}
+    :wants_standby => options.push("target_session_attrs=standby")
+    :uses_socket => options.push("localSocket=/run/db")
+  }
+
+  query = if options.is_empty() { "" } else { "?{options.join("&")}" }
+  url = "{@scheme}://{user}{hosts.join(",")}/shop{query}"
+  if string.is_writer { drafts.writer(url) } else { drafts.reader(url) }
 }
 
-// The services are listed with their dependencies last, so that they have to be sorted.
-fn World.json(self, password: Str, option: Str? = none) -> Text {
-  aliases = @aliases.map((name, alias) => """
-    \{"name": "{@spelling(name)}", "ttl_seconds": {alias.ttl},
-     "lowest_ttl_seconds": {json.encode(alias.lowest_ttl)},
-     "before": {@quoted(alias.before)}, "after": {@quoted(alias.after)}}
-    """)
+fn Wording.draft(self, world: World) -> InventoryDraft {
+  aliases = world.aliases.map((name, alias) => AliasDraft {
+    name: @listed_name(world, name),
+    before: alias.before.map(answer => @listed_name(world, answer)),
+    after: alias.after.map(answer => @listed_name(world, answer)),
+    ttl_seconds: alias.ttl,
+    lowest_ttl_seconds: alias.lowest_ttl,
+  })
 
-  services = List
-    .filled_by(@services.size, at => {
-      service = @services[at]
-      cache = if service.cache is some(seconds) { "{seconds}" } else { `"forever"` }
-      """
-        \{"name": "s{at}", "depends_on": {json.encode(service.needs.map(needed => "s{needed}"))},
-         "restart_seconds": {service.restart}, "reconnects": {service.reconnects},
-         "dns_cache_seconds": {cache},
-         "connections": [{service.strings.map(string => string.json(self, password, option)).join(",")}]}
-        """
-    })
-    .reversed()
+  services = List.filled_by(world.services.size, at => {
+    service = world.services[at]
+    drafts.service(
+      "s{at}",
+      service.strings.map(string => @connection(world, string)),
+      cache: if service.cache is some(seconds) { :seconds(seconds) } else { :forever },
+      reconnects: service.reconnects,
+      restart_seconds: service.restart,
+      depends_on: service.needs.map(needed => "s{needed}"),
+    )
+  })
 
-  """
-    \{"old_primary": "old_db:5432", "new_primary": "new_db:5432",
-     "other_databases": ["metrics:5432", "archive:5432"], "promotion_seconds": {@promotion},
-     "aliases": [{aliases.join(",")}], "services": [{services.join(",")}]}
-    """
+  InventoryDraft {
+    old_primary: "{@listed_name(world, :old_db)}:5432",
+    new_primary: "{@listed_name(world, :new_db)}:5432",
+    other_databases: ["metrics:5432", "archive:5432"],
+    promotion_seconds: world.promotion,
+    aliases,
+    ignored_options: @ignored_options,
+
+    // Dependencies are listed last, so that the services have to be sorted.
+    services: services.reversed(),
+  }
 }
 
-fn World.plan(self) -> Plan { plan.make(inventory.parse(@json("secret"))) }
+fn inventory_for(world: World, wording: Wording = Wording {}) -> inventory.Inventory {
+  inventory.parse(wording.draft(world).json())
+}
 
-fn World.report(self, password: Str, option: Str? = none) -> Text {
-  report.render(plan.make(inventory.parse(@json(password, option))))
+fn World.plan(self) -> Plan { plan.make(inventory_for(self)) }
+
+fn World.report(self, password: Str, option: Text? = none) -> Text {
+  report.render(plan.make(inventory_for(self, Wording { password, password_option: option })))
 }
 
 test "edits are required for just the strings that don't work in the end" (draw: Draw) {
@@ -634,14 +663,16 @@ fn Prepared.move_edits(edit self, at: Int) -> Text? {
     followed.min_by(((_, outcome)) => outcome.back_at) else return "it would need a restart anyway"
   if best.back_at > world.outcome(at).back_at { return "it would be back later" }
 
-  for string in strings {
+  for index, string in world.services[at].strings {
+    if not world.needs_edit(string) { continue }
     options = if string.host_option is none {
       ""
     } else {
       ", with no host, hostaddr or port option"
     }
 
-    @edit_lines.push("env (s{at}): make {world.spelling(alias)}:5432 the only host{options}")
+    remedy = "make {world.spelling(alias)}:5432 the only host{options}"
+    @edit_lines.push("s{at}/.env:{index + 1} (s{at}): {remedy}")
   }
 
   @restarted.push(at)
@@ -700,7 +731,7 @@ fn Prepared.report(self) -> Text {
 }
 
 fn World.preparation(self, password: Str = "plain") -> preparation.Preparation {
-  preparation.make(inventory.parse(@json(password)))
+  preparation.make(inventory_for(self, Wording { password }))
 }
 
 test "the prepared report is the model's, and has the usual exit code" (draw: Draw) {
@@ -720,11 +751,6 @@ test "no service's interruption is longer for being prepared" (draw: Draw) {
   }
 }
 
-fn ignoring(names: [Text], source: Str) -> inventory.Inventory {
-  field = "\"ignored_options\": {json.encode(names)}"
-  inventory.parse(source.replace(`"services"`, "{field}, \"services\""))
-}
-
 // The reports without --prepare and with it, and whether the exit code is 1.
 fn all_output(gathered: inventory.Inventory) -> (Text, Text, Bool) {
   prepared = preparation.make(gathered)
@@ -733,29 +759,34 @@ fn all_output(gathered: inventory.Inventory) -> (Text, Text, Bool) {
 
 test "an ignored option makes no difference, whatever its value" (draw: Draw, value: Text) {
   world = draw.world()
-  source = world.json(value.percent_encode(), "Max_Age")
-  expect all_output(ignoring(["mAX_aGE", each("unused", "hostname")], source))
-    == all_output(inventory.parse(world.json("plain")))
+  wording = Wording {
+    password: value.percent_encode(),
+    password_option: "Max_Age",
+    ignored_options: ["mAX_aGE", each("unused", "hostname")],
+  }
+
+  expect all_output(inventory_for(world, wording)) == all_output(inventory_for(world))
 }
 
-test "nor does ignoring options that no string has" (draw: Draw) {
+test "ignoring options that no string has makes no difference" (draw: Draw) {
   world = draw.world()
-  source = world.json("plain", each("password", "max_age"))
+  usual = Wording { password_option: each("password", "max_age") }
   names: List<Text> = ["max", "max_ages", "hos", "ports", "target_session"]
-  expect all_output(ignoring(names, source)) == all_output(inventory.parse(source))
+  expect all_output(inventory_for(world, Wording { ..usual, ignored_options: names }))
+    == all_output(inventory_for(world, usual))
 }
 
 // Apart from the password, each of a World's options chooses the server.
-test "no list that's accepted changes the report on such options" (draw: Draw) {
+test "no list that's accepted hides an option that chooses the server" (draw: Draw) {
   world = draw.world()
   name = each("host", "port", "target_session_attrs", "localSocket", "password")
-  source = world.json("plain", "password")
-  gathered = ignoring([name], source) catch _ {
+  usual = Wording { password_option: "password" }
+  gathered = inventory_for(world, Wording { ..usual, ignored_options: [name] }) catch _ {
     expect name != "password"
     return
   }
 
-  expect all_output(gathered) == all_output(inventory.parse(source))
+  expect all_output(gathered) == all_output(inventory_for(world, usual))
 }
 
 // The hosts that a report's edits say to use, each with its port.
@@ -771,13 +802,8 @@ fn hosts_to_use(printed: Str) -> List<Text> {
 // localhost.
 test "a host that an edit names can be used in that kind of string" (draw: Draw) {
   scheme = each("postgres", "mysql", "jdbc:mariadb")
-  local = each(Name.new_db, Name.top)
-  source = draw.with_direct_strings()
-    .json("plain")
-    .replace("postgres://", "{scheme}://")
-    .replace("\"{local}", "\"localhost")
-
-  (usual, prepared, _) = all_output(inventory.parse(source))
+  wording = Wording { scheme, localhost: each(Name.new_db, Name.top) }
+  (usual, prepared, _) = all_output(inventory_for(draw.with_direct_strings(), wording))
   for host in hosts_to_use(usual + prepared) {
     expect targets.parse("{scheme}://{host}/shop").endpoints.map(endpoint => "{endpoint}") == [host]
   }
