@@ -178,7 +178,11 @@ test "no string is parsed if an option can send it elsewhere" (draft: Draft) {
   }
 }
 
-test "nor is one with an option that no driver has yet" (draft: Draft, name: Text, value: Text) {
+test "no string is parsed if it has an option that no driver has yet" (
+  draft: Draft,
+  name: Text,
+  value: Text,
+) {
   option = "x-{name.percent_encode()}={value.percent_encode()}"
   expect targets.parse(draft.url([option])) fails :unknown_option
 }

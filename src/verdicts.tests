@@ -40,7 +40,7 @@ test "a reader is in doubt if an overridden host misses the new primary, as a wr
   expect finding_for(:reader, address) == Finding { ..finding_for(:writer, address), role: :reader }
 }
 
-test "if it also insists on a standby, it stays behind with both edits" {
+test "a reader that's in doubt and insists on a standby stays behind, with both edits" {
   expect outcome(:reader, "old?host=db&target_session_attrs=standby")
     == "stays_behind, driver_dependent, use db:5432, refuses_primary"
 }
@@ -52,7 +52,7 @@ test "a writer isn't ready if a host is in doubt" {
   expect outcome(:writer, "metrics,db") == "stays_behind, other_database, use db:5432"
 }
 
-test "a connection that insists on a standby loses it" {
+test "a connection that insists on a standby stays behind" {
   expect outcome(each(Role.all), "new?target_session_attrs=standby")
     == "stays_behind, refuses_primary"
 }
@@ -61,7 +61,7 @@ test "a connection to another database is unaffected" {
   expect outcome(each(Role.all), "metrics?target_session_attrs=standby") == "unaffected"
 }
 
-test "one that also leads to an unknown server is in doubt, unless it leads to a primary too" {
+test "a string for another database and an unknown server is in doubt, unless it has a primary too" {
   expect outcome(each(Role.all), each("metrics,proxy", "proxy?host=metrics", "metrics?host=proxy"))
     == "unknown, unknown_beside_other"
   expect outcome(:writer, "metrics,proxy,db") == "stays_behind, other_database, use db:5432"
@@ -81,7 +81,7 @@ test "a service that doesn't reconnect needs a restart, unless it was on the sta
   expect finding_for(:writer, "new", stuck) is Finding { verdict: :ready, is_interrupted: true, .. }
 }
 
-test "nor does a reader that may be on another database, unless an alias changes" {
+test "a reader that may be on another database needs no restart, unless an alias changes" {
   stuck = Service { ..service("app", []), reconnects: false }
   expect finding_for(:reader, each("new,metrics", "readers", "readers?host=new"), stuck)
     is Finding { verdict: :ready, is_interrupted: false, .. }
