@@ -8,6 +8,8 @@ with scenarios
 pub const example: Str = embed "../example/inventory.json"
 const example_report: Str = embed "../example/report.txt"
 const prepared_report: Str = embed "../example/prepared.txt"
+const small_example: Str = embed "../example/small.json"
+const readme: Str = embed "../README.md"
 
 // Each call gets a new machine, which has the example in inventory.json.
 pub fn run_tool(arguments: Str, input: Str = "") -> CommandResult {
@@ -28,6 +30,13 @@ pub fn printed(exit_code: u8, report: Str) -> CommandResult {
 
 pub fn refusal(message: Str) -> CommandResult {
   CommandResult { exit_code: 2, stderr: "failover: {message}\n" }
+}
+
+test "README.md shows the small example and its whole report" {
+  result = run_tool("", small_example)
+  expect result.exit_code == 1
+  expect readme.contains("```json\n{small_example}```")
+  expect readme.contains("```text\n{result.stdout}```")
 }
 
 test "the example is reported, from a file or from standard input" {
