@@ -38,7 +38,7 @@
 ### Predictions
 - A connection is judged by where it goes once the old answers have expired. A dependency lengthens a service's interruption, but doesn't change its prediction or make it restart.
 - A connection is "unknown" if its prediction rests on a host that the inventory doesn't name, as when it leads to another database and an unknown server, but to neither primary.
-- A reader whose hosts need no edit is warned of stale data if one of them can lead to the old primary.
+- A reader whose hosts need no edit is warned of stale data if one of them can still lead to the old primary after the switch.
 - A reader that dials the new primary, but has an overridden host that can't reach it, is "unknown", and gets a writer's host edit and times.
 - A connection that only accepts a standby (`target_session_attrs=standby` or `read-only`, `targetServerType=secondary` or `slave`) stays behind, unless it's for the other databases. If its hosts are wrong too, it gets both edits.
 - A connection that needs no edit needs a restart if it can stray to another database or an unknown server, however short the TTLs, since only the old primary closes its connections. It also does if its service doesn't reconnect, unless its hosts all lead only to the standby or the other databases, through no changing alias. Such a reader isn't interrupted.
